@@ -1,0 +1,122 @@
+// Multiline text with a caret, which knows nothing about history.
+//
+// The caret is a byte offset. It moves by graphemes, so that one step passes a whole emoji, a
+// letter with its accents, or a CR LF.
+
+import unicode
+
+// Where a step from the caret ends.
+pub type Motion = left | right | word_left | word_right | line_start | line_end
+
+pub type Field {
+  pub readonly text: Text = "",
+  pub readonly caret: Size = 0,
+  // The column that a run of vertical moves began in, so that a short line doesn't lose it.
+  goal_column: Int? = none,
+} where caret <= text.size and text.is_boundary(caret)
+
+pub fn Field.new(text: Str, caret: Size) -> Field {
+  require caret <= text.size, text.is_boundary(caret)
+
+  Field { text, caret }
+}
+
+pub fn Field.at_end_of(text: Str) -> Field { Field { text, caret: text.size } }
+
+pub fn Field.at_end_of_first_line(text: Str) -> Field {
+  claim result.text == text and result.is_on_first_line()
+
+  Field { text, caret: line_end(text, 0) }
+}
+
+pub fn Field.before_caret(self) -> Str { @text[..@caret] }
+
+pub fn Field.is_at_end(self) -> Bool { @caret == @text.size }
+
+pub fn Field.is_on_first_line(self) -> Bool { not @text.bytes[..@caret].has('\n') }
+
+pub fn Field.is_on_last_line(self) -> Bool { not @text.bytes[@caret..].has('\n') }
+
+pub fn Field.insert(edit self, typed: Str) {
+  self = Field { text: @text[..@caret] + typed + @text[@caret..], caret: @caret + typed.size }
+}
+
+// Erases the text that the motion would pass over.
+pub fn Field.erase(edit self, motion: Motion) {
+  target = @target(motion)
+  (start, end) = (min(target, @caret), max(target, @caret))
+  self = Field { text: @text[..start] + @text[end..], caret: start }
+}
+
+pub fn Field.move(edit self, motion: Motion) {
+  @caret = @target(motion)
+  @goal_column = none
+}
+
+pub fn Field.move_up(edit self) {
+  require not @is_on_first_line()
+
+  @move_to_line(line_start(@text, line_start(@text, @caret) - 1))
+}
+
+pub fn Field.move_down(edit self) {
+  line_break = @text.bytes[@caret..].find('\n') else panic("the caret is on the last line")
+  @move_to_line(@caret + line_break + 1)
+}
+
+// Goes as far along the line that begins at `start` as it can without passing the goal column.
+fn Field.move_to_line(edit self, start: Size) {
+  goal = @goal_column else width(@text[line_start(@text, @caret)..@caret])
+  var caret = start, column = 0
+  for grapheme in unicode.graphemes(@text[start..line_end(@text, start)]) {
+    column += grapheme_width(grapheme)
+    if column > goal { break }
+    caret += grapheme.size
+  }
+
+  @caret = caret
+  @goal_column = goal
+}
+
+fn Field.target(self, motion: Motion) -> Size {
+  match motion {
+    :left => unicode.grapheme_start(@text, @caret - 1)
+    :right => @caret + unicode.first_graphemes(@text[@caret..], 1).size
+    :word_left => last_word_start(@before_caret())
+    :word_right => @caret + first_word(@text[@caret..]).size
+    :line_start => line_start(@text, @caret)
+    :line_end => line_end(@text, @caret)
+  }
+}
+
+// Returns the start of the text, up to the end of its first word. Only whitespace ends a word.
+pub fn first_word(text: Str) -> Str {
+  (_, from_word) = unicode.split_prefix_where(text, c => c.is_space())
+  (_, after_word) = unicode.split_prefix_where(from_word, c => not c.is_space())
+  text[..text.size - after_word.size]
+}
+
+fn last_word_start(text: Str) -> Size {
+  (through_word, _) = unicode.split_suffix_where(text, c => c.is_space())
+  (before_word, _) = unicode.split_suffix_where(through_word, c => not c.is_space())
+  before_word.size
+}
+
+fn line_start(text: Str, at: Size) -> Size {
+  if text.bytes[..at].find_last('\n') is some(line_break) { line_break + 1 } else { 0 }
+}
+
+// Returns where the line's LF or CR LF begins, or the end of the text if it has neither.
+fn line_end(text: Str, at: Size) -> Size {
+  end = at + (text.bytes[at..].find('\n') else return text.size)
+  if end > at and text[end - 1] == '\r' { end - 1 } else { end }
+}
+
+fn width(line: Str) -> Int {
+  var columns = 0
+  for grapheme in unicode.graphemes(line) { columns += grapheme_width(grapheme) }
+  columns
+}
+
+// Unicode gives a tab no width, but the caret has to tell its two sides apart.
+fn grapheme_width(grapheme: Str) -> Int { max(unicode.display_width(grapheme), 1) }

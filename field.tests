@@ -1,0 +1,84 @@
+// In these tests, a | marks the caret.
+fn parse(marked: Str) -> Field { Field.new(marked.replace("|", ""), marked.cut('|').0.size) }
+
+fn Field.marked(self) -> Text { "{@before_caret()}|{@text[@caret..]}" }
+
+fn moved(marked: Str, motion: Motion) -> Text {
+  var field = parse(marked)
+  field.move(motion)
+  field.marked()
+}
+
+fn erased(marked: Str, motion: Motion) -> Text {
+  var field = parse(marked)
+  field.erase(motion)
+  field.marked()
+}
+
+test "text is inserted at the caret" {
+  var field = parse("a|d")
+  field.insert("b\nç")
+  expect field.marked() == "ab\nç|d"
+}
+
+test "a step passes one whole grapheme" {
+  grapheme = each("x", "é", "e\u{301}", "👩\u{200d}🚀", "🇳🇴", "\n", "\r\n")
+  expect moved("a|{grapheme}b", :right) == "a{grapheme}|b"
+  expect moved("a{grapheme}|b", :left) == "a|{grapheme}b"
+  expect erased("a|{grapheme}b", :right) == "a|b"
+  expect erased("a{grapheme}|b", :left) == "a|b"
+}
+
+test "nothing moves or erases past the ends" {
+  backward = each(Motion.left, Motion.word_left, Motion.line_start)
+  forward = each(Motion.right, Motion.word_right, Motion.line_end)
+  expect moved("|ab", backward) == "|ab" and erased("|ab", backward) == "|ab"
+  expect moved("ab|", forward) == "ab|" and erased("ab|", forward) == "ab|"
+}
+
+test "only whitespace ends a word" {
+  expect moved("git|  --amend now", :word_right) == "git  --amend| now"
+  expect moved("a|\n\u{3000}größe b", :word_right) == "a\n\u{3000}größe| b"
+  expect moved("a| ", :word_right) == "a |"
+  expect moved("cd /usr/bin  |x", :word_left) == "cd |/usr/bin  x"
+  expect erased("one two|", :word_left) == "one |"
+}
+
+test "a line ends before its line break" {
+  line_break = each("\n", "\r\n")
+  expect moved("a\nb|c{line_break}d", :line_end) == "a\nbc|{line_break}d"
+  expect moved("a{line_break}b|c\nd", :line_start) == "a{line_break}|bc\nd"
+  expect Field.at_end_of_first_line("ab{line_break}c").marked() == "ab|{line_break}c"
+}
+
+test "the column survives a short line, until the caret moves sideways" {
+  var field = parse("abcd\n\nefg|h")
+  field.move_up()
+  expect field.marked() == "abcd\n|\nefgh"
+  field.move_up()
+  expect field.marked() == "abc|d\n\nefgh"
+  field.move_down()
+  field.move(:line_end)
+  field.move_down()
+  expect field.marked() == "abcd\n\n|efgh"
+}
+
+test "a wide character takes two columns, and a tab takes one" {
+  var field = parse("日本語\nabc|d\n\t\t\t\t")
+  field.move_up()
+  expect field.marked() == "日|本語\nabcd\n\t\t\t\t"
+  field.move_down()
+  field.move_down()
+  expect field.marked() == "日本語\nabcd\n\t\t\t|\t"
+}
+
+test "any motion is safe in any text, from any caret" (before: Text, after: Text, motion: Motion) {
+  start = Field.new(before + after, before.size)
+  var field = copy start
+  field.move(motion)
+  if not field.is_on_first_line() { field.move_up() }
+  if not field.is_on_last_line() { field.move_down() }
+  expect field.text == start.text
+  field.erase(motion)
+  expect field.text.size <= start.text.size
+}
