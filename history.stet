@@ -1,0 +1,69 @@
+// The stored entries, and the steps between them. An entry's position never changes, since the list
+// only grows at its end.
+
+pub type History {
+  pub readonly entries: List<Text> = [],
+  // Each text's last position, so that a repeat is recognized without a scan.
+  last_positions: Map<Text, Size> = Map(),
+}
+  claim every text, position in @last_positions {
+    position < @entries.size and @entries[position] == text
+  }
+
+  claim every position, text in @entries {
+    @last_positions.get(text) is some(last) and position <= last
+  }
+
+pub fn History.add(edit self, take text: Text) {
+  claim @entries == old @entries + [old text]
+
+  @last_positions[text] = @entries.size
+  @entries.push(text)
+}
+
+// Whether the same text was entered again later. A walk stops only at a text's newest copy.
+pub spec fn History.is_repeated(self, position: Int) -> Bool {
+  any later in position + 1..@entries.size { @entries[later] == @entries[position] }
+}
+
+fn History.is_newest_copy(self, position: Size) -> Bool {
+  proved require position < @entries.size
+  claim result == not @is_repeated(position)
+
+  @last_positions.get(@entries[position]) == position
+}
+
+// Returns the nearest position below `end` whose entry matches and isn't repeated.
+pub fn History.find_older(self, end: Size, matches: pure fn(Str) -> Bool) -> Size? {
+  require end <= @entries.size
+  claim if result is some(found) {
+    found < end and matches(@entries[found]) and not @is_repeated(found)
+  }
+
+  claim every passed in (result else -1) + 1..end {
+    not matches(@entries[passed]) or @is_repeated(passed)
+  }
+
+  for position in reverse 0..end {
+    if matches(@entries[position]) and @is_newest_copy(position) { return position }
+  }
+
+  none
+}
+
+// Returns the nearest position above `start` whose entry matches and isn't repeated.
+pub fn History.find_newer(self, start: Size, matches: pure fn(Str) -> Bool) -> Size? {
+  claim if result is some(found) {
+    start < found < @entries.size and matches(@entries[found]) and not @is_repeated(found)
+  }
+
+  claim every passed in start + 1..(result else @entries.size) {
+    not matches(@entries[passed]) or @is_repeated(passed)
+  }
+
+  for position in start + 1..@entries.size {
+    if matches(@entries[position]) and @is_newest_copy(position) { return position }
+  }
+
+  none
+}
