@@ -9,8 +9,8 @@ import unicode
 pub type Motion = left | right | word_left | word_right | line_start | line_end
 
 pub type Field {
-  pub readonly text: Text = "",
-  pub readonly caret: Size = 0,
+  pub readonly text: Text,
+  pub readonly caret: Size,
   // The column that a run of vertical moves began in, so that a short line doesn't lose it.
   goal_column: Int? = none,
 } where caret <= text.size and text.is_boundary(caret)
@@ -33,39 +33,41 @@ pub fn Field.before_caret(self) -> Str { @text[..@caret] }
 
 pub fn Field.is_at_end(self) -> Bool { @caret == @text.size }
 
-pub fn Field.is_on_first_line(self) -> Bool { not @text.bytes[..@caret].has('\n') }
+pub spec fn Field.is_on_first_line(self) -> Bool { not @text.bytes[..@caret].has('\n') }
 
-pub fn Field.is_on_last_line(self) -> Bool { not @text.bytes[@caret..].has('\n') }
+pub spec fn Field.is_on_last_line(self) -> Bool { not @text.bytes[@caret..].has('\n') }
 
-pub fn Field.insert(edit self, typed: Str) {
-  self = Field { text: @text[..@caret] + typed + @text[@caret..], caret: @caret + typed.size }
+pub fn Field.inserted(self, typed: Str) -> Field {
+  Field { text: @text[..@caret] + typed + @text[@caret..], caret: @caret + typed.size }
 }
 
 // Erases the text that the motion would pass over.
-pub fn Field.erase(edit self, motion: Motion) {
+pub fn Field.erased(self, motion: Motion) -> Field {
   target = @target(motion)
   (start, end) = (min(target, @caret), max(target, @caret))
-  self = Field { text: @text[..start] + @text[end..], caret: start }
+  Field { text: @text[..start] + @text[end..], caret: start }
 }
 
-pub fn Field.move(edit self, motion: Motion) {
-  @caret = @target(motion)
-  @goal_column = none
+pub fn Field.moved(self, motion: Motion) -> Field { Field { text: @text, caret: @target(motion) } }
+
+pub fn Field.moved_up(self) -> Field? {
+  claim (result is none) == @is_on_first_line()
+  claim if result is some(field) { field.text == @text }
+
+  line_break = try @text.bytes[..@caret].find_last('\n')
+  @moved_to_line(line_start(@text, line_break))
 }
 
-pub fn Field.move_up(edit self) {
-  require not @is_on_first_line()
+pub fn Field.moved_down(self) -> Field? {
+  claim (result is none) == @is_on_last_line()
+  claim if result is some(field) { field.text == @text }
 
-  @move_to_line(line_start(@text, line_start(@text, @caret) - 1))
-}
-
-pub fn Field.move_down(edit self) {
-  line_break = @text.bytes[@caret..].find('\n') else panic("the caret is on the last line")
-  @move_to_line(@caret + line_break + 1)
+  line_break = @caret + try @text.bytes[@caret..].find('\n')
+  @moved_to_line(line_break + 1)
 }
 
 // Goes as far along the line that begins at `start` as it can without passing the goal column.
-fn Field.move_to_line(edit self, start: Size) {
+fn Field.moved_to_line(self, start: Size) -> Field {
   goal = @goal_column else width(@text[line_start(@text, @caret)..@caret])
   var caret = start, column = 0
   for grapheme in unicode.graphemes(@text[start..line_end(@text, start)]) {
@@ -74,8 +76,7 @@ fn Field.move_to_line(edit self, start: Size) {
     caret += grapheme.size
   }
 
-  @caret = caret
-  @goal_column = goal
+  Field { text: @text, caret, goal_column: goal }
 }
 
 fn Field.target(self, motion: Motion) -> Size {

@@ -3,23 +3,15 @@ fn parse(marked: Str) -> Field { Field.new(marked.replace("|", ""), marked.cut('
 
 fn Field.marked(self) -> Text { "{@before_caret()}|{@text[@caret..]}" }
 
-fn moved(marked: Str, motion: Motion) -> Text {
-  var field = parse(marked)
-  field.move(motion)
-  field.marked()
-}
+fn moved(marked: Str, motion: Motion) -> Text { parse(marked).moved(motion).marked() }
 
-fn erased(marked: Str, motion: Motion) -> Text {
-  var field = parse(marked)
-  field.erase(motion)
-  field.marked()
-}
+fn erased(marked: Str, motion: Motion) -> Text { parse(marked).erased(motion).marked() }
 
-test "text is inserted at the caret" {
-  var field = parse("a|d")
-  field.insert("b\nç")
-  expect field.marked() == "ab\nç|d"
-}
+fn Field.up(self) -> Field { @moved_up() else panic("the caret is on the first line") }
+
+fn Field.down(self) -> Field { @moved_down() else panic("the caret is on the last line") }
+
+test "text is inserted at the caret" { expect parse("a|d").inserted("b\nç").marked() == "ab\nç|d" }
 
 test "a step passes one whole grapheme" {
   grapheme = each("x", "é", "e\u{301}", "👩\u{200d}🚀", "🇳🇴", "\n", "\r\n")
@@ -52,33 +44,23 @@ test "a line ends before its line break" {
 }
 
 test "the column survives a short line, until the caret moves sideways" {
-  var field = parse("abcd\n\nefg|h")
-  field.move_up()
-  expect field.marked() == "abcd\n|\nefgh"
-  field.move_up()
-  expect field.marked() == "abc|d\n\nefgh"
-  field.move_down()
-  field.move(:line_end)
-  field.move_down()
-  expect field.marked() == "abcd\n\n|efgh"
+  field = parse("abcd\n\nefg|h")
+  expect field.up().marked() == "abcd\n|\nefgh"
+  expect field.up().up().marked() == "abc|d\n\nefgh"
+  expect field.up().up().down().moved(:line_end).down().marked() == "abcd\n\n|efgh"
 }
 
 test "a wide character takes two columns, and a tab takes one" {
-  var field = parse("日本語\nabc|d\n\t\t\t\t")
-  field.move_up()
-  expect field.marked() == "日|本語\nabcd\n\t\t\t\t"
-  field.move_down()
-  field.move_down()
-  expect field.marked() == "日本語\nabcd\n\t\t\t|\t"
+  field = parse("日本語\nabc|d\n\t\t\t\t")
+  expect field.up().marked() == "日|本語\nabcd\n\t\t\t\t"
+  expect field.up().down().down().marked() == "日本語\nabcd\n\t\t\t|\t"
 }
 
 test "any motion is safe in any text, from any caret" (before: Text, after: Text, motion: Motion) {
   start = Field.new(before + after, before.size)
-  var field = copy start
-  field.move(motion)
-  if not field.is_on_first_line() { field.move_up() }
-  if not field.is_on_last_line() { field.move_down() }
+  var field = start.moved(motion)
+  if field.moved_up() is some(higher) { field = higher }
+  if field.moved_down() is some(lower) { field = lower }
   expect field.text == start.text
-  field.erase(motion)
-  expect field.text.size <= start.text.size
+  expect field.erased(motion).text.size <= start.text.size
 }

@@ -14,6 +14,8 @@ pub type History {
     @last_positions.get(text) is some(last) and position <= last
   }
 
+pub fn History.new() -> History { History {} }
+
 pub fn History.add(edit self, take text: Text) {
   claim @entries == old @entries + [old text]
 

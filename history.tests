@@ -1,5 +1,5 @@
 fn history_of(entries: [Str]) -> History {
-  var history = History {}
+  var history = History.new()
   for entry in entries { history.add(entry) }
   history
 }
@@ -17,4 +17,6 @@ test "a walk passes the entries that don't match" {
   expect history.find_older(4, text => text.starts_with("cd")) is none
 }
 
-test "an empty history has nothing to find" { expect History {}.find_older(0, _ => true) is none }
+test "an empty history has nothing to find" {
+  expect History.new().find_older(0, _ => true) is none
+}

@@ -1,0 +1,81 @@
+// Decides what each key does. It's only ever lent the history to read, so no key can change an
+// entry.
+
+import ./field { Field }
+import ./history { History }
+import ./recall { Key, Options, View }
+
+pub type Editor {
+  options: Options,
+  pub readonly draft: Field = Field.at_end_of(""),
+  // While this is set, it's shown and edited in place of the draft.
+  pub readonly recalled: Recalled? = none,
+}
+
+pub data Recalled { position: Size, field: Field }
+
+pub fn Editor.new(options: Options) -> Editor { Editor { options } }
+
+pub fn Editor.view(self) -> View {
+  field = @field()
+  View {
+    text: field.text,
+    caret: field.caret,
+    mode: if @recalled is none { :draft } else { :entry },
+  }
+}
+
+pub fn Editor.field(self) -> read Field {
+  if @recalled is some(recalled) { recalled.field } else { @draft }
+}
+
+pub fn Editor.press(edit self, history: History, key: Key) {
+  // The draft is out of reach while an entry is shown, and the key that leaves it doesn't touch it.
+  claim if old @recalled is not none or @recalled is not none { identical(@draft, old @draft) }
+
+  match key {
+    :insert(typed) => @show(@field().inserted(typed))
+    :backspace => @show(@field().erased(:left))
+    :delete => @show(@field().erased(:right))
+    :delete_word => @show(@field().erased(:word_left))
+    :left => @show(@field().moved(:left))
+    :right => @show(@field().moved(:right))
+    :word_left => @show(@field().moved(:word_left))
+    :word_right => @show(@field().moved(:word_right))
+    :home => @show(@field().moved(:line_start))
+    :end => @show(@field().moved(:line_end))
+    :up => if @field().moved_up() is some(field) { @show(field) } else { @recall_older(history) }
+    :down => if @field().moved_down() is some(field) {
+      @show(field)
+    } else {
+      @recall_newer(history)
+    }
+    :cancel => @recalled = none
+  }
+}
+
+// Every edit and move of the caret ends here.
+fn Editor.show(edit self, take field: Field) {
+  if edit @recalled is some(recalled) { recalled.field = field } else { @draft = field }
+}
+
+// The caret lands on the line from which the same arrow goes on, so that holding an arrow down
+// doesn't crawl through the lines of each entry.
+fn Editor.recall_older(edit self, history: History) {
+  end = @recalled?.position else history.entries.size
+  position = history.find_older(end, entry => @is_offered(entry)) else return
+  @recalled = Recalled { position, field: Field.at_end_of_first_line(history.entries[position]) }
+}
+
+fn Editor.recall_newer(edit self, history: History) {
+  start = @recalled?.position else return
+  @recalled = history.find_newer(start, entry => @is_offered(entry)).map(position => {
+    Recalled { position, field: Field.at_end_of(history.entries[position]) }
+  })
+}
+
+// An entry that equals the draft counts as a repeat, since recalling it would seem to do nothing.
+fn Editor.is_offered(self, entry: Str) -> Bool {
+  entry != @draft.text
+    and (not @options.filters_by_prefix or entry.starts_with(@draft.before_caret()))
+}
