@@ -3,26 +3,28 @@
 
 import ./field { Field }
 import ./history { History }
-import ./recall { Key, Options, View }
+import ./recall { Key, Mode, Options, View }
 
 pub type Editor {
   options: Options,
   pub readonly draft: Field = Field.at_end_of(""),
   // While this is set, it's shown and edited in place of the draft.
   pub readonly recalled: Recalled? = none,
+  // Each edited entry's text, by its stored text, so that an edit follows an entry that's repeated.
+  scratch_edits: Map<Text, Text> = Map(),
 }
 
-pub data Recalled { position: Size, field: Field }
+pub data Recalled { position: Size, stored: Text, field: Field }
 
 pub fn Editor.new(options: Options) -> Editor { Editor { options } }
 
 pub fn Editor.view(self) -> View {
-  field = @field()
-  View {
-    text: field.text,
-    caret: field.caret,
-    mode: if @recalled is none { :draft } else { :entry },
-  }
+  View { text: @field().text, caret: @field().caret, mode: @mode() }
+}
+
+fn Editor.mode(self) -> Mode {
+  recalled = @recalled else return :draft
+  if recalled.field.text == recalled.stored { :entry } else { :edited_entry }
 }
 
 pub fn Editor.field(self) -> read Field {
@@ -51,12 +53,32 @@ pub fn Editor.press(edit self, history: History, key: Key) {
       @recall_newer(history)
     }
     :cancel => @recalled = none
+    :revert => if @recalled is some(recalled) { @show(Field.at_end_of(recalled.stored)) }
   }
+}
+
+// A caller may copy its text box here after every key, so what's already shown changes nothing.
+pub fn Editor.set_field(edit self, take field: Field) {
+  if field.text != @field().text or field.caret != @field().caret { @show(field) }
+}
+
+pub fn Editor.submit(edit self) -> Text {
+  sent = copy @field().text
+  if sent.starts_with(@draft.text) { @draft = Field.at_end_of("") }
+  @recalled = none
+  @scratch_edits.clear()
+  sent
 }
 
 // Every edit and move of the caret ends here.
 fn Editor.show(edit self, take field: Field) {
-  if edit @recalled is some(recalled) { recalled.field = field } else { @draft = field }
+  edit recalled = @recalled else {
+    @draft = field
+    return
+  }
+
+  @scratch_edits[recalled.stored] = field.text
+  recalled.field = field
 }
 
 // The caret lands on the line from which the same arrow goes on, so that holding an arrow down
@@ -64,15 +86,19 @@ fn Editor.show(edit self, take field: Field) {
 fn Editor.recall_older(edit self, history: History) {
   end = @recalled?.position else history.entries.size
   position = history.find_older(end, entry => @is_offered(entry)) else return
-  @recalled = Recalled { position, field: Field.at_end_of_first_line(history.entries[position]) }
+  stored = history.entries[position]
+  @recalled = Recalled { position, stored, field: Field.at_end_of_first_line(@as_edited(stored)) }
 }
 
 fn Editor.recall_newer(edit self, history: History) {
   start = @recalled?.position else return
   @recalled = history.find_newer(start, entry => @is_offered(entry)).map(position => {
-    Recalled { position, field: Field.at_end_of(history.entries[position]) }
+    stored = history.entries[position]
+    Recalled { position, stored, field: Field.at_end_of(@as_edited(stored)) }
   })
 }
+
+fn Editor.as_edited(self, stored: Str) -> Str { @scratch_edits.get(stored) else stored }
 
 // An entry that equals the draft counts as a repeat, since recalling it would seem to do nothing.
 fn Editor.is_offered(self, entry: Str) -> Bool {

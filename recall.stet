@@ -5,6 +5,7 @@
 pub module
 
 import ./editor { Editor }
+import ./field { Field }
 import ./history { History }
 
 // What a key means. The caller chooses which keys and modifiers stand for each.
@@ -22,6 +23,7 @@ pub type Key =
   | up      // Moves up a line, or from the first line to an older entry.
   | down    // Moves down a line, or from an entry's last line to a newer entry or the draft.
   | cancel  // Goes straight back to the draft.
+  | revert  // Drops the scratch edit of the entry that's shown.
 
 pub data Options {
   // Whether browsing shows only the entries that begin with the draft's text before the caret.
@@ -32,7 +34,16 @@ pub data Options {
 pub data View { text: Text, caret: Size, mode: Mode = :draft }
 
 // Where the text came from.
-pub type Mode = draft | entry
+pub type Mode = draft | entry | edited_entry
+
+// A caret that's outside its text, or inside a character.
+pub data BadCaret { caret: Int }
+
+BadCaret is Shown {
+  fn text(self) -> Text {
+    "byte {@caret} isn't a place in the text where a caret can be"
+  }
+}
 
 pub type Prompt { history: History, editor: Editor }
 
@@ -56,4 +67,31 @@ pub fn Prompt.press(edit self, key: Key) {
   claim @entries() == (old self).entries()
 
   @editor.press(@history, key)
+}
+
+// Replaces the text and the caret that are shown, whether they're the draft's or an entry's. Use it
+// for a saved draft, a click, or a text box that does its own editing.
+pub fn Prompt.set_text(edit self, text: Str, caret: Int) fails BadCaret {
+  claim fails == not text.is_boundary(caret)
+  claim if fails {
+    identical(self, old self)
+  } else {
+    @view().text == text and @view().caret == caret
+  }
+
+  claim @entries() == (old self).entries()
+
+  if not text.is_boundary(caret) { fail BadCaret { caret } }
+  @editor.set_field(Field.new(text, caret))
+}
+
+// Returns the text that's shown, stores it unless it's blank, and drops all scratch edits. The
+// draft is cleared if the text begins with it. Otherwise it wasn't sent, so it comes back.
+pub fn Prompt.submit(edit self) -> Text {
+  claim result == (old self).view().text
+  claim @entries() == (old self).entries() + if result.is_blank() { [] } else { [result] }
+
+  sent = @editor.submit()
+  if not sent.is_blank() { @history.add(sent) }
+  sent
 }
