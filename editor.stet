@@ -27,6 +27,8 @@ fn Editor.mode(self) -> Mode {
   if recalled.field.text == recalled.stored { :entry } else { :edited_entry }
 }
 
+pub fn Editor.is_at_draft(self) -> Bool { @recalled is none }
+
 pub fn Editor.field(self) -> read Field {
   if @recalled is some(recalled) { recalled.field } else { @draft }
 }

@@ -45,7 +45,12 @@ BadCaret is Shown {
   }
 }
 
-pub type Prompt { history: History, editor: Editor }
+pub type Prompt {
+  history: History,
+  // Entries from other sessions wait here, so that the history holds still during a browse.
+  arrivals: List<Text> = [],
+  editor: Editor,
+}
 
 // Starts with an empty draft. The past entries go from oldest to newest, and blank ones are
 // dropped.
@@ -61,12 +66,22 @@ pub fn Prompt.new(past: [Text], options: Options = Options {}) -> Prompt {
 pub fn Prompt.view(self) -> View { @editor.view() }
 
 // Returns the stored entries from oldest to newest, including repeats.
-pub fn Prompt.entries(self) -> List<Text> { @history.entries }
+pub fn Prompt.entries(self) -> List<Text> { @history.entries + @arrivals }
 
 pub fn Prompt.press(edit self, key: Key) {
   claim @entries() == (old self).entries()
 
+  if @editor.is_at_draft() { @admit_arrivals() }
   @editor.press(@history, key)
+}
+
+// Stores an entry from another session, unless it's blank. The view doesn't change, and a browse
+// that's in progress won't meet the entry.
+pub fn Prompt.receive(edit self, entry: Str) {
+  claim @entries() == (old self).entries() + if entry.is_blank() { [] } else { [entry] }
+  claim @view() == (old self).view()
+
+  if not entry.is_blank() { @arrivals.push(entry) }
 }
 
 // Replaces the text and the caret that are shown, whether they're the draft's or an entry's. Use it
@@ -91,7 +106,19 @@ pub fn Prompt.submit(edit self) -> Text {
   claim result == (old self).view().text
   claim @entries() == (old self).entries() + if result.is_blank() { [] } else { [result] }
 
+  @admit_arrivals()
   sent = @editor.submit()
   if not sent.is_blank() { @history.add(sent) }
   sent
+}
+
+fn Prompt.admit_arrivals(edit self) {
+  claim @history.entries == (old self).entries() and @arrivals == []
+
+  arrivals = replace(edit @arrivals, [])
+  for index, entry in arrivals {
+    invariant @history.entries == (old self).history.entries + arrivals[..index]
+
+    @history.add(entry)
+  }
 }
