@@ -1,13 +1,16 @@
 // Decides what each key does. It's only ever lent the history to read, so no key can change an
 // entry.
 
-import ./field { Field }
+import ./field { Field, first_word }
 import ./history { History }
 import ./recall { Key, Mode, Options, View }
 
 pub type Editor {
   options: Options,
   pub readonly draft: Field = Field.at_end_of(""),
+  // The draft's suggested ending. It's chosen when the draft's text changes and then kept, so that
+  // an arrival can't swap it just before it's accepted.
+  suggestion: Text = "",
   // While this is set, it's shown and edited in place of the draft.
   pub readonly recalled: Recalled? = none,
   // Each edited entry's text, by its stored text, so that an edit follows an entry that's repeated.
@@ -16,10 +19,25 @@ pub type Editor {
 
 pub data Recalled { position: Size, stored: Text, field: Field }
 
+// Whether all that the editor has taken from these entries is really there.
+pub spec fn Editor.fits(self, entries: [Text]) -> Bool {
+  (@suggestion == "" or any entry in entries { entry == @draft.text + @suggestion })
+    and if @recalled is some(recalled) {
+      entries.get(recalled.position) == recalled.stored
+    } else {
+      true
+    }
+}
+
 pub fn Editor.new(options: Options) -> Editor { Editor { options } }
 
 pub fn Editor.view(self) -> View {
-  View { text: @field().text, caret: @field().caret, mode: @mode() }
+  suggestion = if @shows_suggestion() { @suggestion[..] } else { "" }
+  View { text: @field().text, caret: @field().caret, suggestion, mode: @mode() }
+}
+
+fn Editor.shows_suggestion(self) -> Bool {
+  @is_at_draft() and @draft.is_at_end() and not @suggestion.is_empty()
 }
 
 fn Editor.mode(self) -> Mode {
@@ -36,51 +54,83 @@ pub fn Editor.field(self) -> read Field {
 pub fn Editor.press(edit self, history: History, key: Key) {
   // The draft is out of reach while an entry is shown, and the key that leaves it doesn't touch it.
   claim if old @recalled is not none or @recalled is not none { identical(@draft, old @draft) }
+  claim if (old self).fits(history.entries) { @fits(history.entries) }
 
   match key {
-    :insert(typed) => @show(@field().inserted(typed))
-    :backspace => @show(@field().erased(:left))
-    :delete => @show(@field().erased(:right))
-    :delete_word => @show(@field().erased(:word_left))
-    :left => @show(@field().moved(:left))
-    :right => @show(@field().moved(:right))
-    :word_left => @show(@field().moved(:word_left))
-    :word_right => @show(@field().moved(:word_right))
-    :home => @show(@field().moved(:line_start))
-    :end => @show(@field().moved(:line_end))
-    :up => if @field().moved_up() is some(field) { @show(field) } else { @recall_older(history) }
+    :insert(typed) => @show(history, @field().inserted(typed))
+    :backspace => @show(history, @field().erased(:left))
+    :delete => @show(history, @field().erased(:right))
+    :delete_word => @show(history, @field().erased(:word_left))
+    :left => @show(history, @field().moved(:left))
+    :right | :accept if @shows_suggestion() => @accept_suggestion(history, @suggestion.size)
+    :word_right if @shows_suggestion() => @accept_suggestion(history, first_word(@suggestion).size)
+    :right => @show(history, @field().moved(:right))
+    :word_left => @show(history, @field().moved(:word_left))
+    :word_right => @show(history, @field().moved(:word_right))
+    :home => @show(history, @field().moved(:line_start))
+    :end => @show(history, @field().moved(:line_end))
+    :up => if @field().moved_up() is some(field) {
+      @show(history, field)
+    } else {
+      @recall_older(history)
+    }
     :down => if @field().moved_down() is some(field) {
-      @show(field)
+      @show(history, field)
     } else {
       @recall_newer(history)
     }
-    :cancel => @recalled = none
-    :revert => if @recalled is some(recalled) { @show(Field.at_end_of(recalled.stored)) }
+    :accept => {}
+    :cancel => if @is_at_draft() { @suggestion = "" } else { @recalled = none }
+    :revert => if @recalled is some(recalled) { @show(history, Field.at_end_of(recalled.stored)) }
   }
 }
 
 // A caller may copy its text box here after every key, so what's already shown changes nothing.
-pub fn Editor.set_field(edit self, take field: Field) {
-  if field.text != @field().text or field.caret != @field().caret { @show(field) }
+pub fn Editor.set_field(edit self, history: History, take field: Field) {
+  if field.text != @field().text or field.caret != @field().caret { @show(history, field) }
 }
 
 pub fn Editor.submit(edit self) -> Text {
   sent = copy @field().text
-  if sent.starts_with(@draft.text) { @draft = Field.at_end_of("") }
+  if sent.starts_with(@draft.text) {
+    @draft = Field.at_end_of("")
+    @suggestion = ""
+  }
+
   @recalled = none
   @scratch_edits.clear()
   sent
 }
 
 // Every edit and move of the caret ends here.
-fn Editor.show(edit self, take field: Field) {
+fn Editor.show(edit self, history: History, take field: Field) {
   edit recalled = @recalled else {
+    if field.text != @draft.text { @suggestion = @suggestion_for(history, field.text) }
     @draft = field
     return
   }
 
   @scratch_edits[recalled.stored] = field.text
   recalled.field = field
+}
+
+fn Editor.suggestion_for(self, history: History, typed: Str) -> Text {
+  claim result == "" or any entry in history.entries { entry == typed + result }
+
+  if not @options.suggests or typed.is_blank() { return "" }
+  newest = history.find_older(history.entries.size, entry => has_visible_ending(entry, typed))
+  history.entries[newest else return ""][typed.size..]
+}
+
+fn has_visible_ending(entry: Str, typed: Str) -> Bool {
+  entry.strip_prefix(typed) is some(ending) and not ending.is_blank()
+}
+
+// Moves the suggestion's first bytes into the draft, and goes on suggesting the rest.
+fn Editor.accept_suggestion(edit self, history: History, size: Size) {
+  @draft = Field.at_end_of(@draft.text + @suggestion[..size])
+  rest = @suggestion[size..]
+  @suggestion = if rest.is_blank() { @suggestion_for(history, @draft.text) } else { rest }
 }
 
 // The caret lands on the line from which the same arrow goes on, so that holding an arrow down

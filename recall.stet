@@ -15,23 +15,33 @@ pub type Key =
   | delete
   | delete_word  // Erases the word before the caret.
   | left
-  | right
+  | right  // At the end of the draft, accepts the whole suggestion.
   | word_left
-  | word_right
+  | word_right  // At the end of the draft, accepts the suggestion's next word.
   | home
   | end
   | up      // Moves up a line, or from the first line to an older entry.
   | down    // Moves down a line, or from an entry's last line to a newer entry or the draft.
-  | cancel  // Goes straight back to the draft.
+  | accept  // Accepts the whole suggestion.
+  | cancel  // Goes straight back to the draft, or from there dismisses the suggestion.
   | revert  // Drops the scratch edit of the entry that's shown.
 
 pub data Options {
   // Whether browsing shows only the entries that begin with the draft's text before the caret.
   filters_by_prefix: Bool = true,
+  // Whether the draft is offered the ending of the newest entry that begins with it.
+  suggests: Bool = true,
 }
 
-// What to draw. The caret is a byte offset in the text, and is never inside a character.
-pub data View { text: Text, caret: Size, mode: Mode = :draft }
+// What to draw.
+pub data View {
+  text: Text,
+  // A byte offset in the text, which is never inside a character.
+  caret: Size,
+  // An ending to draw faintly after the text. It's empty if there's none.
+  suggestion: Text = "",
+  mode: Mode = :draft,
+}
 
 // Where the text came from.
 pub type Mode = draft | entry | edited_entry
@@ -51,6 +61,7 @@ pub type Prompt {
   arrivals: List<Text> = [],
   editor: Editor,
 }
+  claim @editor.fits(@history.entries)
 
 // Starts with an empty draft. The past entries go from oldest to newest, and blank ones are
 // dropped.
@@ -63,7 +74,13 @@ pub fn Prompt.new(past: [Text], options: Options = Options {}) -> Prompt {
   Prompt { history, editor: Editor.new(options) }
 }
 
-pub fn Prompt.view(self) -> View { @editor.view() }
+pub fn Prompt.view(self) -> View {
+  claim result.text.is_boundary(result.caret)
+  claim result.suggestion == ""
+    or any entry in @entries() { entry == result.text + result.suggestion }
+
+  @editor.view()
+}
 
 // Returns the stored entries from oldest to newest, including repeats.
 pub fn Prompt.entries(self) -> List<Text> { @history.entries + @arrivals }
@@ -97,7 +114,8 @@ pub fn Prompt.set_text(edit self, text: Str, caret: Int) fails BadCaret {
   claim @entries() == (old self).entries()
 
   if not text.is_boundary(caret) { fail BadCaret { caret } }
-  @editor.set_field(Field.new(text, caret))
+  if @editor.is_at_draft() { @admit_arrivals() }
+  @editor.set_field(@history, Field.new(text, caret))
 }
 
 // Returns the text that's shown, stores it unless it's blank, and drops all scratch edits. The
@@ -117,6 +135,7 @@ fn Prompt.admit_arrivals(edit self) {
 
   arrivals = replace(edit @arrivals, [])
   for index, entry in arrivals {
+    invariant @editor.fits(@history.entries)
     invariant @history.entries == (old self).history.entries + arrivals[..index]
 
     @history.add(entry)

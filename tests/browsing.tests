@@ -27,7 +27,7 @@ test "repeats and blank entries are skipped" {
 test "an entry that equals the draft is skipped" {
   var prompt = Prompt.new(["ls -l", "ls"])
   expect after(edit prompt, [:insert("ls"), :up]) == "ls -l|"
-  expect after(edit prompt, [:down]) == "ls|" and prompt.view().mode == :draft
+  expect after(edit prompt, [:down]) == "ls|[ -l]" and prompt.view().mode == :draft
 }
 
 test "the text before the caret filters the history" {

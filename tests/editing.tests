@@ -16,7 +16,7 @@ test "an entry keeps its place when an edit takes away its prefix" {
   expect after(edit prompt, [:insert("git"), :up, :delete_word]) == "|"
   expect after(edit prompt, [:up]) == "git log|"
   expect after(edit prompt, [:down]) == "|" and prompt.view().mode == :edited_entry
-  expect after(edit prompt, [:down]) == "git|"
+  expect after(edit prompt, [:down]) == "git|[k]"
 }
 
 test "revert drops one entry's edit, and does nothing to the draft" {
