@@ -1,9 +1,12 @@
 // Decides what each key does. It's only ever lent the history to read, so no key can change an
 // entry.
 
+part searching
+
 import ./field { Field, first_word }
 import ./history { History }
-import ./recall { Key, Mode, Options, View }
+import ./query { Query }
+import ./recall { Key, Mode, Options, SearchStatus, Span, View }
 
 pub type Editor {
   options: Options,
@@ -13,21 +16,23 @@ pub type Editor {
   suggestion: Text = "",
   // While this is set, it's shown and edited in place of the draft.
   pub readonly recalled: Recalled? = none,
+  // A search lies on top of the draft or the recalled entry, and leaves both as they are.
+  search: Search? = none,
   // Each edited entry's text, by its stored text, so that an edit follows an entry that's repeated.
   scratch_edits: Map<Text, Text> = Map(),
 }
 
-pub data Recalled { position: Size, stored: Text, field: Field }
+// Browsing on from an entry that a search found isn't filtered, since it needn't have the prefix.
+pub data Recalled { position: Size, stored: Text, field: Field, is_filtered: Bool }
 
 // Whether all that the editor has taken from these entries is really there.
 pub spec fn Editor.fits(self, entries: [Text]) -> Bool {
   (@suggestion == "" or any entry in entries { entry == @draft.text + @suggestion })
-    and if @recalled is some(recalled) {
-      entries.get(recalled.position) == recalled.stored
-    } else {
-      true
-    }
+    and (if @recalled is some(recalled) { recalled.is_from(entries) } else { true })
+    and (if @search?.hit is some(hit) { hit.recalled.is_from(entries) } else { true })
 }
+
+spec fn Recalled.is_from(self, entries: [Text]) -> Bool { entries.get(@position) == @stored }
 
 pub fn Editor.new(options: Options) -> Editor { Editor { options } }
 
@@ -41,21 +46,31 @@ fn Editor.shows_suggestion(self) -> Bool {
 }
 
 fn Editor.mode(self) -> Mode {
+  if @search is some(search) {
+    return :search(SearchStatus { query: search.query.text, found: search.hit?.span })
+  }
+
   recalled = @recalled else return :draft
   if recalled.field.text == recalled.stored { :entry } else { :edited_entry }
 }
 
-pub fn Editor.is_at_draft(self) -> Bool { @recalled is none }
+pub fn Editor.is_at_draft(self) -> Bool { @recalled is none and @search is none }
 
 pub fn Editor.field(self) -> read Field {
+  if @search is some(search) and search.hit is some(hit) { return hit.recalled.field }
   if @recalled is some(recalled) { recalled.field } else { @draft }
 }
 
 pub fn Editor.press(edit self, history: History, key: Key) {
-  // The draft is out of reach while an entry is shown, and the key that leaves it doesn't touch it.
-  claim if old @recalled is not none or @recalled is not none { identical(@draft, old @draft) }
+  // The draft is out of reach while an entry or a search is shown, and the key that leaves it
+  // doesn't touch it.
+  claim if not ((old self).is_at_draft() and @is_at_draft()) { identical(@draft, old @draft) }
   claim if (old self).fits(history.entries) { @fits(history.entries) }
 
+  if @search is none { @press_in_field(history, key) } else { @press_in_search(history, key) }
+}
+
+fn Editor.press_in_field(edit self, history: History, key: Key) {
   match key {
     :insert(typed) => @show(history, @field().inserted(typed))
     :backspace => @show(history, @field().erased(:left))
@@ -79,6 +94,7 @@ pub fn Editor.press(edit self, history: History, key: Key) {
     } else {
       @recall_newer(history)
     }
+    :search => @search = Search { query: Query.new("") }
     :accept => {}
     :cancel => if @is_at_draft() { @suggestion = "" } else { @recalled = none }
     :revert => if @recalled is some(recalled) { @show(history, Field.at_end_of(recalled.stored)) }
@@ -87,10 +103,15 @@ pub fn Editor.press(edit self, history: History, key: Key) {
 
 // A caller may copy its text box here after every key, so what's already shown changes nothing.
 pub fn Editor.set_field(edit self, history: History, take field: Field) {
-  if field.text != @field().text or field.caret != @field().caret { @show(history, field) }
+  if field.text != @field().text or field.caret != @field().caret {
+    _ = @close_search()
+    @show(history, field)
+  }
 }
 
-pub fn Editor.submit(edit self) -> Text {
+pub fn Editor.submit(edit self) -> Text? {
+  if @search is not none and not @close_search() { return none }
+
   sent = copy @field().text
   if sent.starts_with(@draft.text) {
     @draft = Field.at_end_of("")
@@ -137,23 +158,24 @@ fn Editor.accept_suggestion(edit self, history: History, size: Size) {
 // doesn't crawl through the lines of each entry.
 fn Editor.recall_older(edit self, history: History) {
   end = @recalled?.position else history.entries.size
-  position = history.find_older(end, entry => @is_offered(entry)) else return
+  is_filtered = @recalled?.is_filtered else @options.filters_by_prefix
+  position = history.find_older(end, entry => @is_offered(entry, is_filtered)) else return
   stored = history.entries[position]
-  @recalled = Recalled { position, stored, field: Field.at_end_of_first_line(@as_edited(stored)) }
+  field = Field.at_end_of_first_line(@as_edited(stored))
+  @recalled = Recalled { position, stored, field, is_filtered }
 }
 
 fn Editor.recall_newer(edit self, history: History) {
-  start = @recalled?.position else return
-  @recalled = history.find_newer(start, entry => @is_offered(entry)).map(position => {
+  Recalled { position: start, is_filtered, .. } = @recalled else return
+  @recalled = history.find_newer(start, entry => @is_offered(entry, is_filtered)).map(position => {
     stored = history.entries[position]
-    Recalled { position, stored, field: Field.at_end_of(@as_edited(stored)) }
+    Recalled { position, stored, field: Field.at_end_of(@as_edited(stored)), is_filtered }
   })
 }
 
 fn Editor.as_edited(self, stored: Str) -> Str { @scratch_edits.get(stored) else stored }
 
 // An entry that equals the draft counts as a repeat, since recalling it would seem to do nothing.
-fn Editor.is_offered(self, entry: Str) -> Bool {
-  entry != @draft.text
-    and (not @options.filters_by_prefix or entry.starts_with(@draft.before_caret()))
+fn Editor.is_offered(self, entry: Str, is_filtered: Bool) -> Bool {
+  entry != @draft.text and (not is_filtered or entry.starts_with(@draft.before_caret()))
 }

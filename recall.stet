@@ -9,6 +9,9 @@ import ./field { Field }
 import ./history { History }
 
 // What a key means. The caller chooses which keys and modifiers stand for each.
+//
+// In a search, insert, backspace and delete_word edit the query, and up and down step through the
+// matches. A key that has no job there takes the match, and then acts on it as on any entry.
 pub type Key =
   | insert(Text)  // A typed character, a line break or a paste.
   | backspace
@@ -22,8 +25,9 @@ pub type Key =
   | end
   | up      // Moves up a line, or from the first line to an older entry.
   | down    // Moves down a line, or from an entry's last line to a newer entry or the draft.
-  | accept  // Accepts the whole suggestion.
-  | cancel  // Goes straight back to the draft, or from there dismisses the suggestion.
+  | search  // Starts a reverse search, or goes on to an older match.
+  | accept  // Takes a search's match, or the whole suggestion.
+  | cancel  // Undoes a search, or else goes back to the draft, or else dismisses the suggestion.
   | revert  // Drops the scratch edit of the entry that's shown.
 
 pub data Options {
@@ -44,7 +48,13 @@ pub data View {
 }
 
 // Where the text came from.
-pub type Mode = draft | entry | edited_entry
+pub type Mode = draft | entry | edited_entry | search(SearchStatus)
+
+// While nothing is found, the view has the text from before the search.
+pub data SearchStatus { query: Text, found: Span? }
+
+// A part of the view's text, in byte offsets.
+pub data Span { start: Size, end: Size }
 
 // A caret that's outside its text, or inside a character.
 pub data BadCaret { caret: Int }
@@ -120,12 +130,19 @@ pub fn Prompt.set_text(edit self, text: Str, caret: Int) fails BadCaret {
 
 // Returns the text that's shown, stores it unless it's blank, and drops all scratch edits. The
 // draft is cleared if the text begins with it. Otherwise it wasn't sent, so it comes back.
-pub fn Prompt.submit(edit self) -> Text {
-  claim result == (old self).view().text
-  claim @entries() == (old self).entries() + if result.is_blank() { [] } else { [result] }
+//
+// A search that has found nothing is just closed, with none as the result, since its user didn't
+// mean to send the text from before it.
+pub fn Prompt.submit(edit self) -> Text? {
+  spec shown = (old self).view()
 
+  claim (result is none) == (shown.mode is :search(status) and status.found is none)
+  claim if result is some(sent) { sent == shown.text }
+  claim @entries()
+    == (old self).entries() + if result is some(sent) and not sent.is_blank() { [sent] } else { [] }
+
+  sent = try @editor.submit()
   @admit_arrivals()
-  sent = @editor.submit()
   if not sent.is_blank() { @history.add(sent) }
   sent
 }

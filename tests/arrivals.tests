@@ -45,10 +45,10 @@ test "what's sent is stored after what arrived while it was being chosen" {
 test "two sessions that browse and send at the same time each keep their place" {
   var ann = Prompt.new(["a", "b"]), bo = Prompt.new(["a", "b"])
   expect after(edit ann, [:up]) == "b|" and after(edit bo, [:up, :up]) == "a|"
-  ann.receive(bo.submit())
+  ann.receive(bo.submit() else panic("an entry was shown"))
   expect after(edit bo, [:up]) == "a|"
   expect after(edit ann, [:up, :insert("2")]) == "a2|"
-  bo.receive(ann.submit())
+  bo.receive(ann.submit() else panic("an entry was shown"))
   expect after(edit bo, [:down]) == "|"
   expect ann.entries() == ["a", "b", "a", "a2"] and bo.entries() == ann.entries()
 }

@@ -1,0 +1,23 @@
+// What a search looks for: any part of an entry, in either case.
+
+import unicode
+import ./recall { Span }
+
+pub type Query { pub readonly text: Text, folded: Text }
+
+pub fn Query.new(text: Str) -> Query { Query { text, folded: unicode.fold_simple(text) } }
+
+// An empty query matches nothing, so that opening a search doesn't yet recall an entry.
+pub fn Query.matches(self, entry: Str) -> Bool {
+  not @text.is_empty() and unicode.fold_simple(entry).contains(@folded)
+}
+
+// Returns the first part of the entry that matches.
+pub fn Query.locate(self, entry: Str) -> Span {
+  folded = unicode.fold_simple(entry)
+  at = folded.find_bytes(@folded) else panic("the entry was found by this query")
+
+  // Folding keeps the number of characters, but not the number of bytes.
+  start = entry.first_chars(folded[..at].char_count()).size
+  Span { start, end: start + entry[start..].first_chars(@text.char_count()).size }
+}
