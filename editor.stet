@@ -37,8 +37,13 @@ spec fn Recalled.is_from(self, entries: [Text]) -> Bool { entries.get(@position)
 pub fn Editor.new(options: Options) -> Editor { Editor { options } }
 
 pub fn Editor.view(self) -> View {
-  suggestion = if @shows_suggestion() { @suggestion[..] } else { "" }
-  View { text: @field().text, caret: @field().caret, suggestion, mode: @mode() }
+  if @is_at_draft() { return @draft_view() }
+  View { text: @field().text, caret: @field().caret, mode: @mode() }
+}
+
+pub fn Editor.draft_view(self) -> View {
+  suggestion = if @draft.is_at_end() { @suggestion[..] } else { "" }
+  View { text: @draft.text, caret: @draft.caret, suggestion }
 }
 
 fn Editor.shows_suggestion(self) -> Bool {
@@ -62,9 +67,6 @@ pub fn Editor.field(self) -> read Field {
 }
 
 pub fn Editor.press(edit self, history: History, key: Key) {
-  // The draft is out of reach while an entry or a search is shown, and the key that leaves it
-  // doesn't touch it.
-  claim if not ((old self).is_at_draft() and @is_at_draft()) { identical(@draft, old @draft) }
   claim if (old self).fits(history.entries) { @fits(history.entries) }
 
   if @search is none { @press_in_field(history, key) } else { @press_in_search(history, key) }

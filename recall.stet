@@ -47,6 +47,11 @@ pub data View {
   mode: Mode = :draft,
 }
 
+// Whether the text is an entry's, and not the draft's.
+pub fn View.is_recalled(self) -> Bool {
+  @mode is :entry | :edited_entry or (@mode is :search(status) and status.found is not none)
+}
+
 // Where the text came from.
 pub type Mode = draft | entry | edited_entry | search(SearchStatus)
 
@@ -76,6 +81,9 @@ pub type Prompt {
 // Starts with an empty draft. The past entries go from oldest to newest, and blank ones are
 // dropped.
 pub fn Prompt.new(past: [Text], options: Options = Options {}) -> Prompt {
+  claim result.entries() == past.filter(entry => not entry.is_blank())
+  claim result.view() == View { text: "", caret: 0 }
+
   var history = History.new()
   for entry in past {
     if not entry.is_blank() { history.add(entry) }
@@ -88,15 +96,26 @@ pub fn Prompt.view(self) -> View {
   claim result.text.is_boundary(result.caret)
   claim result.suggestion == ""
     or any entry in @entries() { entry == result.text + result.suggestion }
+  claim if result.mode is :draft { result == @draft() }
+  claim if result.mode is :entry { @entries().has(result.text) }
 
   @editor.view()
 }
+
+// Returns the view that waits at the bottom, so that the draft can be saved even during a browse.
+pub fn Prompt.draft(self) -> View { @editor.draft_view() }
 
 // Returns the stored entries from oldest to newest, including repeats.
 pub fn Prompt.entries(self) -> List<Text> { @history.entries + @arrivals }
 
 pub fn Prompt.press(edit self, key: Key) {
   claim @entries() == (old self).entries()
+
+  // The draft is out of reach during a browse or a search, and the keys that begin and end one
+  // don't touch it.
+  claim if (old self).view().mode is not :draft or @view().mode is not :draft {
+    @draft() == (old self).draft()
+  }
 
   if @editor.is_at_draft() { @admit_arrivals() }
   @editor.press(@history, key)
@@ -106,7 +125,7 @@ pub fn Prompt.press(edit self, key: Key) {
 // that's in progress won't meet the entry.
 pub fn Prompt.receive(edit self, entry: Str) {
   claim @entries() == (old self).entries() + if entry.is_blank() { [] } else { [entry] }
-  claim @view() == (old self).view()
+  claim @view() == (old self).view() and @draft() == (old self).draft()
 
   if not entry.is_blank() { @arrivals.push(entry) }
 }
@@ -122,6 +141,7 @@ pub fn Prompt.set_text(edit self, text: Str, caret: Int) fails BadCaret {
   }
 
   claim @entries() == (old self).entries()
+  claim if (old self).view().is_recalled() { @draft() == (old self).draft() }
 
   if not text.is_boundary(caret) { fail BadCaret { caret } }
   if @editor.is_at_draft() { @admit_arrivals() }
@@ -138,6 +158,12 @@ pub fn Prompt.submit(edit self) -> Text? {
 
   claim (result is none) == (shown.mode is :search(status) and status.found is none)
   claim if result is some(sent) { sent == shown.text }
+  claim if result is some(sent) and sent.starts_with((old self).draft().text) {
+    @draft() == View { text: "", caret: 0 }
+  } else {
+    @draft() == (old self).draft()
+  }
+
   claim @entries()
     == (old self).entries() + if result is some(sent) and not sent.is_blank() { [sent] } else { [] }
 

@@ -1,4 +1,4 @@
-import recall { Options, Prompt }
+import recall { Options, Prompt, View }
 import ./helpers { after }
 
 test "the arrows walk the history, and stop at both ends" {
@@ -79,4 +79,10 @@ test "the editing keys work in the draft" {
   expect after(edit prompt, [:word_left, :delete, :right]) == "one w|o"
   expect after(edit prompt, [:home, :word_right]) == "one| wo"
   expect after(edit prompt, [:end]) == "one wo|"
+}
+
+test "the draft can be read during a browse" {
+  var prompt = Prompt.new(["hello"])
+  expect after(edit prompt, [:insert("he"), :up]) == "hello|"
+  expect prompt.draft() == View { text: "he", caret: 2, suggestion: "llo" }
 }
