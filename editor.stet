@@ -9,8 +9,8 @@ import ./query { Query }
 import ./recall { Key, Mode, Options, SearchStatus, Span, View }
 
 pub type Editor {
-  options: Options,
-  pub readonly draft: Field = Field.at_end_of(""),
+  pub readonly options: Options,
+  draft: Field = Field.at_end_of(""),
   // The draft's suggested ending. It's chosen when the draft's text changes and then kept, so that
   // an arrival can't swap it just before it's accepted.
   suggestion: Text = "",
@@ -61,7 +61,7 @@ fn Editor.mode(self) -> Mode {
 
 pub fn Editor.is_at_draft(self) -> Bool { @recalled is none and @search is none }
 
-pub fn Editor.field(self) -> read Field {
+fn Editor.field(self) -> read Field {
   if @search is some(search) and search.hit is some(hit) { return hit.recalled.field }
   if @recalled is some(recalled) { recalled.field } else { @draft }
 }

@@ -1,7 +1,7 @@
 // Laws about several calls, each written as a function that makes those calls. This file is only
 // here for its proofs, and the package's users can't import it.
 
-import ./recall { Key, Prompt }
+import ./recall { Key, Prompt, View }
 
 pub type Event = press(Key) | receive(Text) | set_text(Text, Int)
 
@@ -37,4 +37,97 @@ pub fn cancel_twice(edit prompt: Prompt) {
 
   prompt.press(:cancel)
   prompt.press(:cancel)
+}
+
+// Two prompts get the same keys, and only one gets entries from other sessions. They show the same
+// thing at each step of a browse or a search, including the one that ends it.
+pub fn browse_with_and_without_arrivals(start: Prompt, events: [Event]) -> Bool {
+  claim result
+
+  var quiet = copy start, busy = copy start
+  for event in events {
+    invariant identical(busy.editor, quiet.editor) and identical(busy.history, quiet.history)
+
+    if quiet.view().mode is :draft { break }
+    match event {
+      :press(key) => {
+        quiet.press(key)
+        busy.press(key)
+      }
+      :set_text(text, caret) => {
+        quiet.set_text(text, caret) catch _ {}
+        busy.set_text(text, caret) catch _ {}
+      }
+      :receive(entry) => busy.receive(entry)
+    }
+
+    if busy.view() != quiet.view() { return false }
+  }
+
+  true
+}
+
+// From the first line, up goes to the next older stop, or stays if there's none. From any other
+// line, it only moves the caret.
+pub fn press_up(edit prompt: Prompt) {
+  require prompt.view().mode is not :search(_)
+  spec before = old prompt
+
+  claim if before.view().text.bytes[..before.view().caret].has('\n') {
+    place(prompt) == place(before) and prompt.view().text == before.view().text
+  } else {
+    place(prompt) <= place(before)
+      and (place(prompt) == place(before) or is_stop(before, place(prompt)))
+      and every passed in 0..place(before) {
+        if is_stop(before, passed) { passed <= place(prompt) < place(before) }
+      }
+  }
+
+  prompt.press(:up)
+}
+
+// From an entry's last line, down goes to the next newer stop, or to the draft if there's none.
+// From any other line, it only moves the caret.
+pub fn press_down(edit prompt: Prompt) {
+  require prompt.view().mode is :entry | :edited_entry
+  spec before = old prompt
+
+  claim if before.view().text.bytes[before.view().caret..].has('\n') {
+    place(prompt) == place(before) and prompt.view().text == before.view().text
+  } else {
+    place(prompt) > place(before)
+      and (prompt.view().mode is :draft or is_stop(before, place(prompt)))
+      and every passed in place(before) + 1..place(prompt) { not is_stop(before, passed) }
+  }
+
+  prompt.press(:down)
+}
+
+// Ties the two laws above to what's on the screen.
+pub proof fn place_is_what_is_shown(prompt: Prompt) {
+  spec view = prompt.view()
+
+  claim if view.mode is :draft { place(prompt) == prompt.entries().size }
+  claim if view.mode is :entry { prompt.entries().get(place(prompt)) == view.text }
+  claim if view.mode is :edited_entry { 0 <= place(prompt) < prompt.entries().size }
+}
+
+// The position of the entry that's shown. The draft comes after all the entries.
+spec fn place(prompt: Prompt) -> Int { prompt.editor.recalled?.position else prompt.entries().size }
+
+// A browse covers the entries that were there when it left the draft.
+spec fn browsed(prompt: Prompt) -> [Text] {
+  if prompt.view().mode is :draft { prompt.entries() } else { prompt.history.entries }
+}
+
+// Whether the arrows should show this entry: it has the prefix, it isn't the same as the draft, and
+// no newer entry is the same as it.
+spec fn is_stop(prompt: Prompt, position: Int) -> Bool {
+  entries = browsed(prompt)
+  entry = entries.get(position) else return false
+  draft = prompt.draft()
+  is_filtered = prompt.editor.recalled?.is_filtered else prompt.editor.options.filters_by_prefix
+  (not is_filtered or entry.starts_with(draft.text.bytes[..draft.caret]))
+    and entry != draft.text
+    and every later in position + 1..entries.size { entries[later] != entry }
 }

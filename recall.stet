@@ -71,10 +71,10 @@ BadCaret is Shown {
 }
 
 pub type Prompt {
-  history: History,
+  internal readonly history: History,
   // Entries from other sessions wait here, so that the history holds still during a browse.
   arrivals: List<Text> = [],
-  editor: Editor,
+  internal readonly editor: Editor,
 }
   claim @editor.fits(@history.entries)
 
