@@ -12,3 +12,17 @@
 4. Entries from other sessions never shift what I'm browsing.
 5. Browsing shows me every entry that matches, newest first, and none of them twice.
 6. A suggestion is the rest of a real entry, and it's never sent unless I accept it.
+
+## Other rules
+- Blank entries are dropped, wherever they come from. Others are stored exactly, including repeats.
+- A repeated entry is shown at its newest place, and its scratch edit goes with it.
+- `up` leaves the caret at the end of an entry's first line, and `down` at the end of its last, so that the same arrow goes straight on.
+- A line ends at LF or CR LF. The caret moves by graphemes, and keeps its column through short lines, where a wide character counts as two.
+- Only whitespace ends a word.
+- The filter and suggestions read the stored text, and tell upper from lower case. A search reads the text with its scratch edit, and ignores case.
+- A search starts again from the newest entry when its query changes, and an empty query finds nothing.
+- While a search has found nothing, the text from before it is shown, and a key that would take the match only closes the search.
+- Browsing on from a search's match isn't filtered.
+- The suggestion comes from the newest entry that adds more than whitespace to the draft. It's shown only with the caret at the end of a draft that isn't blank.
+- A suggestion is chosen when the draft's text is edited, or the last one has been used up. Accepting a word keeps the rest, and one that's dismissed stays away until the text changes.
+- An entry that arrives during a browse or a search can be recalled once the prompt is back at the draft.
