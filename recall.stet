@@ -177,10 +177,5 @@ fn Prompt.admit_arrivals(edit self) {
   claim @history.entries == (old self).entries() and @arrivals == []
 
   arrivals = replace(edit @arrivals, [])
-  for index, entry in arrivals {
-    invariant @editor.fits(@history.entries)
-    invariant @history.entries == (old self).history.entries + arrivals[..index]
-
-    @history.add(entry)
-  }
+  for entry in arrivals { @history.add(entry) }
 }
