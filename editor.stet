@@ -67,7 +67,8 @@ fn Editor.field(self) -> read Field {
 }
 
 pub fn Editor.press(edit self, history: History, key: Key) {
-  claim if (old self).fits(history.entries) { @fits(history.entries) }
+  proved require @fits(history.entries)
+  claim @fits(history.entries)
 
   if @search is none { @press_in_field(history, key) } else { @press_in_search(history, key) }
 }

@@ -99,3 +99,11 @@ test "set_text takes the match, unless it changes nothing" {
   prompt.set_text("ones", 4)
   expect prompt.view().mode == :edited_entry and after(edit prompt, [:down]) == "draft|"
 }
+
+test "a search shows a recalled entry only once it has found one" {
+  var prompt = Prompt.new(["one"])
+  prompt.press(:search)
+  expect not prompt.view().is_recalled()
+  prompt.press(:insert("n"))
+  expect prompt.view().is_recalled()
+}
