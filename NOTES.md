@@ -18,7 +18,8 @@
 - A repeated entry is shown at its newest place, and its scratch edit goes with it.
 - `up` leaves the caret at the end of an entry's first line, and `down` at the end of its last, so that the same arrow goes straight on.
 - A line ends at LF or CR LF. The caret moves by graphemes, and keeps its column through short lines, where a wide character counts as two.
-- Only whitespace ends a word.
+- A key that moves the caret never leaves it inside a grapheme. An edit that joins two graphemes may, so that typing goes on in order, and so may `set_text`.
+- Only whitespace ends a word, and a word takes in the whole of its first and last graphemes.
 - The filter and suggestions read the stored text, and tell upper from lower case. A search reads the text with its scratch edit, and ignores case.
 - A search starts again from the newest entry when its query changes, and an empty query finds nothing.
 - While a search has found nothing, the text from before it is shown, and a key that would take the match only closes the search.

@@ -1,7 +1,8 @@
 // Multiline text with a caret, which knows nothing about history.
 //
 // The caret is a byte offset. It moves by graphemes, so that one step passes a whole emoji, a
-// letter with its accents, or a CR LF.
+// letter with its accents, or a CR LF. An edit or a caller can still leave it inside a grapheme, so
+// no motion takes for granted that it starts between two.
 
 import unicode
 
@@ -82,7 +83,7 @@ fn Field.moved_to_line(self, start: Size) -> Field {
 fn Field.target(self, motion: Motion) -> Size {
   match motion {
     :left => unicode.grapheme_start(@text, @caret - 1)
-    :right => @caret + unicode.first_graphemes(@text[@caret..], 1).size
+    :right => grapheme_end(@text, @caret)
     :word_left => last_word_start(@before_caret())
     :word_right => @caret + first_word(@text[@caret..]).size
     :line_start => line_start(@text, @caret)
@@ -94,13 +95,20 @@ fn Field.target(self, motion: Motion) -> Size {
 pub fn first_word(text: Str) -> Str {
   (_, from_word) = unicode.split_prefix_where(text, c => c.is_space())
   (_, after_word) = unicode.split_prefix_where(from_word, c => not c.is_space())
-  text[..text.size - after_word.size]
+  word = text[..text.size - after_word.size]
+  text[..grapheme_end(text, word.size - 1)]
 }
 
 fn last_word_start(text: Str) -> Size {
   (through_word, _) = unicode.split_suffix_where(text, c => c.is_space())
   (before_word, _) = unicode.split_suffix_where(through_word, c => not c.is_space())
-  before_word.size
+  unicode.grapheme_start(text, before_word.size)
+}
+
+// Returns the end of the grapheme that has this byte in it.
+fn grapheme_end(text: Str, at: Int) -> Size {
+  start = unicode.grapheme_start(text, at)
+  start + unicode.first_graphemes(text[start..], 1).size
 }
 
 fn line_start(text: Str, at: Size) -> Size {
@@ -110,7 +118,7 @@ fn line_start(text: Str, at: Size) -> Size {
 // Returns where the line's LF or CR LF begins, or the end of the text if it has neither.
 fn line_end(text: Str, at: Size) -> Size {
   end = at + (text.bytes[at..].find('\n') else return text.size)
-  if end > at and text[end - 1] == '\r' { end - 1 } else { end }
+  if end > 0 and text[end - 1] == '\r' { end - 1 } else { end }
 }
 
 fn width(line: Str) -> Int {

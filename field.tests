@@ -28,6 +28,22 @@ test "nothing moves or erases past the ends" {
   expect moved("ab|", forward) == "ab|" and erased("ab|", forward) == "ab|"
 }
 
+test "a word ends with its last grapheme, even one that has a space in it" {
+  expect moved("a \u{301}b|", :word_left) == "a| \u{301}b"
+  expect erased("a \u{301}b|", :word_left) == "a|"
+  expect moved("|a\u{600} b", :word_right) == "a\u{600} |b"
+}
+
+test "a caret that's inside a grapheme moves out of it" {
+  expect moved("🇩|🇪🇳🇴", :right) == "🇩🇪|🇳🇴" and moved("🇩|🇪🇳🇴", :left) == "|🇩🇪🇳🇴"
+  expect moved("👩|\u{200d}🚀", :right) == "👩\u{200d}🚀|"
+  expect moved("a\r|\nb", :line_end) == "a|\r\nb"
+}
+
+test "typing goes on in order, even if it joins the grapheme that follows" {
+  expect parse("|🇳🇴").inserted("🇩").inserted("🇪").marked() == "🇩🇪|🇳🇴"
+}
+
 test "only whitespace ends a word" {
   expect moved("git|  --amend now", :word_right) == "git  --amend| now"
   expect moved("a|\n\u{3000}größe b", :word_right) == "a\n\u{3000}größe| b"
