@@ -22,6 +22,7 @@
 - Only whitespace ends a word, and a word takes in the whole of its first and last graphemes.
 - The filter and suggestions read the stored text, and tell upper from lower case. A search reads the text with its scratch edit, and ignores case.
 - A search starts again from the newest entry when its query changes, and an empty query finds nothing.
+- A search puts the caret before the grapheme in which its first match begins.
 - While a search has found nothing, the text from before it is shown, and a key that would take the match only closes the search.
 - Browsing on from a search's match isn't filtered.
 - The suggestion comes from the newest entry that adds more than whitespace to the draft. It's shown only with the caret at the end of a draft that isn't blank.

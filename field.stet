@@ -24,6 +24,11 @@ pub fn Field.new(text: Str, caret: Size) -> Field {
 
 pub fn Field.at_end_of(text: Str) -> Field { Field { text, caret: text.size } }
 
+// Puts the caret before the grapheme that has this byte in it.
+pub fn Field.at_grapheme(text: Str, at: Size) -> Field {
+  Field { text, caret: unicode.grapheme_start(text, at) }
+}
+
 pub fn Field.at_end_of_first_line(text: Str) -> Field {
   claim result.text == text and result.is_on_first_line()
 

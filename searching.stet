@@ -46,7 +46,8 @@ fn Editor.search_at(self, history: History, query: Query, position: Size) -> Sea
   stored = history.entries[position]
   text = @as_edited(stored)
   span = query.locate(text)
-  recalled = Recalled { position, stored, field: Field.new(text, span.start), is_filtered: false }
+  field = Field.at_grapheme(text, span.start)
+  recalled = Recalled { position, stored, field, is_filtered: false }
   Search { query, hit: Hit { recalled, span } }
 }
 

@@ -38,6 +38,14 @@ test "a search ignores case, even where the two cases differ in size" {
   expect found(prompt) == "Ⱥ GRÜN"
 }
 
+test "a match that begins inside a grapheme has the caret before that grapheme" {
+  (before, query) = each(("\r", "\n"), ("e", "\u{301}"), ("👩\u{200d}", "🚀"))
+  var prompt = Prompt.new(["a{before}{query}b"])
+  expect after(edit prompt, [:search, :insert(query)]) == "a|{before}{query}b"
+  expect found(prompt) == query
+  expect after(edit prompt, [:delete]) == "a|b"
+}
+
 test "canceling a search goes back to where it began" {
   var prompt = Prompt.new(["other", "one"])
   expect after(edit prompt, [:insert("on"), :search, :insert("th"), :cancel]) == "on|[e]"
