@@ -72,6 +72,31 @@ test "a wide character takes two columns, and a tab takes one" {
   expect field.up().down().down().marked() == "日本語\nabcd\n\t\t\t|\t"
 }
 
+fn is_between_graphemes(field: Field) -> Bool {
+  var at = 0
+  for grapheme in unicode.graphemes(field.text) {
+    if at < field.caret { at += grapheme.size }
+  }
+
+  at == field.caret
+}
+
+test "no motion stops inside a grapheme, from any caret in any four awkward characters" {
+  chars = "a \r\n\u{301}\u{600}\u{200d}👩🇳".char_list()
+  var texts: List<Text> = [""]
+  for _ in 0..4 { texts = texts.flat_map(text => chars.map(c => "{text}{c}")) }
+  for text in texts {
+    for caret in 0..=text.size {
+      if not text.is_boundary(caret) { continue }
+      field = Field.new(text, caret)
+      vertical = [field.moved_up(), field.moved_down()].filter_map(moved => moved)
+      for end in Motion.all.map(motion => field.moved(motion)) + vertical {
+        expect is_between_graphemes(end)
+      }
+    }
+  }
+}
+
 test "any motion is safe in any text, from any caret" (before: Text, after: Text, motion: Motion) {
   start = Field.new(before + after, before.size)
   var field = start.moved(motion)

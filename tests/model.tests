@@ -1,8 +1,10 @@
 // Compares the package with a slow, plain prompt that shares none of its code. The model copies the
-// entries when it leaves the draft, and works on lists of characters.
+// entries when it leaves the draft, works on lists of characters, and finds graphemes by splitting
+// the whole text from its start.
 
 import random
 import recall { Key, Mode, Options, Prompt, SearchStatus, Span, View }
+import unicode
 
 data Line { chars: List<Char>, caret: Int, goal: Int? = none }
 
@@ -26,21 +28,54 @@ fn Line.seek(self, from: Int, step: Int, stops_at: fn(Char) -> Bool) -> Int {
   at
 }
 
+// Returns the nearest place from there, in that direction, that isn't inside a grapheme.
+fn Line.snap(self, from: Int, step: Int) -> Int {
+  var gaps: List<Int> = [0]
+  for grapheme in unicode.graphemes(@text()) {
+    gaps.push(gaps[gaps.size - 1] + grapheme.char_count())
+  }
+
+  var at = from.clamp(0, @chars.size)
+  while not gaps.has(at) { at += step }
+  at
+}
+
 fn Line.edge(self, from: Int, step: Int) -> Int { @seek(from, step, c => c == '\n') }
 
+// A CR LF is one grapheme, so this stops before its CR.
+fn Line.end(self, from: Int) -> Int { @snap(@edge(from, 1), -1) }
+
 fn Line.word(self, step: Int) -> Int {
-  @seek(@seek(@caret, step, c => not c.is_space()), step, c => c.is_space())
+  @snap(@seek(@seek(@caret, step, c => not c.is_space()), step, c => c.is_space()), step)
+}
+
+fn Line.column(self, at: Int) -> Int {
+  passed = Text.from_chars(@chars[@edge(at, -1)..at])
+  unicode.graphemes(passed).map(grapheme => max(unicode.display_width(grapheme), 1)).sum()
 }
 
 fn Line.next_line(self, step: Int) -> Line? {
   inside = @edge(@caret, step) + step
   if inside < 0 or inside > @chars.size { return none }
-  goal = @goal else (@caret - @edge(@caret, -1))
-  Line { chars: @chars, caret: min(@edge(inside, -1) + goal, @edge(inside, 1)), goal }
+  goal = @goal else @column(@caret)
+  var caret = @end(inside)
+  while @column(caret) > goal { caret = @snap(caret - 1, -1) }
+  Line { chars: @chars, caret, goal }
+}
+
+// Returns where the query first appears, in either case.
+fn Line.find(self, query: Str) -> Int? {
+  wanted = query.char_list().map(c => unicode.fold_char(c))
+  folded = @chars.map(c => unicode.fold_char(c))
+  for at in 0..folded.size {
+    if query != "" and folded[at..].first_items(wanted.size) == wanted { return at }
+  }
+
+  none
 }
 
 fn Line.after(self, key: Key) -> Line {
-  (left, right) = (max(@caret - 1, 0), min(@caret + 1, @chars.size))
+  (left, right) = (@snap(@caret - 1, -1), @snap(@caret + 1, 1))
   match key {
     :insert(text) => @spliced(@caret, @caret, text)
     :backspace => @spliced(left, @caret, "")
@@ -51,7 +86,7 @@ fn Line.after(self, key: Key) -> Line {
     :word_left => @at(@word(-1))
     :word_right => @at(@word(1))
     :home => @at(@edge(@caret, -1))
-    :end => @at(@edge(@caret, 1))
+    :end => @at(@end(@caret))
     else => panic("the key doesn't edit a line")
   }
 }
@@ -82,15 +117,14 @@ fn Model.refresh(edit self) {
 fn Model.seen(self, entry: Str) -> Text { @edits.get(entry) else entry }
 
 fn Model.matches(self) -> List<Text> {
-  query = (@query else "").lower_ascii()
-  @snapshot.filter(entry => query != "" and @seen(entry).lower_ascii().contains(query))
+  query = @query else return []
+  @snapshot.filter(entry => line_of(@seen(entry)).find(query) is not none)
 }
 
 fn Model.found(self) -> Visit? {
   entry = try @matches().get(@skipped_matches)
-  text = @seen(entry)
-  caret = text.lower_ascii().cut_text((try @query).lower_ascii()).0.char_count()
-  Visit { entry, line: line_of(text).at(caret), prefix: "" }
+  line = line_of(@seen(entry))
+  Visit { entry, line: line.at(line.snap(try line.find(try @query), -1)), prefix: "" }
 }
 
 fn Model.line(self) -> Line { (@found() else @visit)?.line else @draft }
@@ -99,7 +133,10 @@ fn Model.view(self) -> View {
   line = @line()
   caret = line.before(line.caret).size
   mode: Mode = if @query is some(query) {
-    found = @found().map(_ => Span { start: caret, end: caret + query.size })
+    found = (@found()?.line.find(query)).map(at => {
+      Span { start: line.before(at).size, end: line.before(at + query.char_count()).size }
+    })
+
     :search(SearchStatus { query, found })
   } else if @visit is some(visit) {
     if line.text() == visit.entry { :entry } else { :edited_entry }
@@ -110,6 +147,8 @@ fn Model.view(self) -> View {
   has_ghost = @is_home() and line.caret == line.chars.size
   View { text: line.text(), caret, suggestion: if has_ghost { @ghost } else { Text() }, mode }
 }
+
+fn Model.draft_view(self) -> View { Model { ..self, visit: none, query: none }.view() }
 
 fn Model.suggest(edit self) {
   typed = @draft.text()
@@ -143,7 +182,7 @@ fn Model.arrow(edit self, step: Int) {
   if next < 0 { @visit = none }
   entry = stops.get(next) else return
   line = line_of(@seen(entry))
-  @visit = Visit { entry, line: if step < 0 { line.at(line.edge(0, 1)) } else { line }, prefix }
+  @visit = Visit { entry, line: if step < 0 { line.at(line.end(0)) } else { line }, prefix }
 }
 
 fn Model.take_match(edit self) -> Bool {
@@ -208,10 +247,8 @@ fn Model.submit(edit self) -> Text? {
   sent
 }
 
-// There are few letters, so that prefixes, repeats and matches are common.
-fn random_text(edit rng: random.Rng, max_size: Int) -> Text {
-  letters = "aaabbAé \n".char_list()
-  Text.from_chars(List.filled_by(rng.below(max_size + 1), _ => letters[rng.below(letters.size)]))
+fn random_text(edit rng: random.Rng, pieces: [Text], max_size: Int) -> Text {
+  List.filled_by(rng.below(max_size + 1), _ => pieces[rng.below(pieces.size)]).join("")
 }
 
 const keys: List<Key> = [
@@ -240,28 +277,35 @@ const keys: List<Key> = [
   :revert,
 ]
 
-test "a long session agrees with the model after every step" (seed: Int, options: Options) {
+// A session's texts are made of only a few pieces, so that prefixes, repeats and matches are
+// common.
+fn compare_session(seed: Int, options: Options, pieces: [Text]) {
   var rng = random.new(seed)
-  past = List.filled_by(rng.below(20), _ => random_text(edit rng, 5))
+  past = List.filled_by(rng.below(20), _ => random_text(edit rng, pieces, 5))
   var prompt = Prompt.new(past, options)
   var model = Model { options, stored: past.filter(entry => not entry.is_blank()) }
   for _ in 0..200 {
     match rng.below(20) {
       0 => expect prompt.submit() == model.submit()
       1 | 2 => {
-        entry = random_text(edit rng, 5)
+        entry = random_text(edit rng, pieces, 5)
         prompt.receive(entry)
         model.store(entry)
       }
       3 => {
-        line = if rng.below(2) == 0 { model.line() } else { line_of(random_text(edit rng, 3)) }
+        line = if rng.below(2) == 0 {
+          model.line()
+        } else {
+          line_of(random_text(edit rng, pieces, 3))
+        }
+
         caret = rng.below(line.chars.size + 1)
         prompt.set_text(line.text(), line.before(caret).size)
         model.set_text(line.at(caret))
       }
       choice => {
         key: Key = if choice < 8 {
-          :insert(random_text(edit rng, 1))
+          :insert(random_text(edit rng, pieces, 1))
         } else {
           keys[rng.below(keys.size)]
         }
@@ -272,6 +316,28 @@ test "a long session agrees with the model after every step" (seed: Int, options
     }
 
     expect prompt.view() == model.view()
+    expect prompt.draft() == model.draft_view()
     expect prompt.entries() == model.stored
   }
+}
+
+test "a long session agrees with the model after every step" (seed: Int, options: Options) {
+  compare_session(seed, options, ["a", "a", "a", "b", "b", "A", "é", " ", "\n"])
+}
+
+test "a session agrees on CR LF and wide characters" (seed: Int, options: Options) {
+  compare_session(seed, options, ["a", "日", "日本", "\t", "\u{3000}", "\r\n", "\r", "\n"])
+}
+
+// U+0301 joins what comes before it, and U+0600 what comes after. U+200B is blank, but not a space.
+test "a session agrees on accents and invisible characters" (seed: Int, options: Options) {
+  compare_session(seed, options, ["e", "e\u{301}", "\u{301}", "\u{600}", "\u{200b}", " ", "\n"])
+}
+
+test "a session agrees on emoji and flags" (seed: Int, options: Options) {
+  compare_session(seed, options, ["👩\u{200d}🚀", "👩", "\u{200d}", "🇳🇴", "🇳", "a", " ", "\r\n"])
+}
+
+test "a session agrees on letters whose cases differ in size" (seed: Int, options: Options) {
+  compare_session(seed, options, ["k", "\u{212a}", "Ⱥ", "ⱥ", "ẞ", "ß", "İ", " ", "\n"])
 }

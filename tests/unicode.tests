@@ -1,4 +1,4 @@
-// The model only knows simple letters, so this tries the text that could split a character.
+// Each of the model's sessions has one kind of awkward text, so this mixes all the kinds.
 
 import random
 import recall { Key, Prompt }
