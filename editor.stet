@@ -17,7 +17,7 @@ pub type Editor {
   // While this is set, it's shown and edited in place of the draft.
   pub readonly recalled: Recalled? = none,
   // A search lies on top of the draft or the recalled entry, and leaves both as they are.
-  search: Search? = none,
+  pub readonly search: Search? = none,
   // Each edited entry's text, by its stored text, so that an edit follows an entry that's repeated.
   scratch_edits: Map<Text, Text> = Map(),
 }
@@ -25,14 +25,21 @@ pub type Editor {
 // Browsing on from an entry that a search found isn't filtered, since it needn't have the prefix.
 pub data Recalled { position: Size, stored: Text, field: Field, is_filtered: Bool }
 
-// Whether all that the editor has taken from these entries is really there.
+// Whether all that the editor has taken from these entries is really there, and is up to date with
+// the scratch edits.
 pub spec fn Editor.fits(self, entries: [Text]) -> Bool {
   (@suggestion == "" or any entry in entries { entry == @draft.text + @suggestion })
-    and (if @recalled is some(recalled) { recalled.is_from(entries) } else { true })
-    and (if @search?.hit is some(hit) { hit.recalled.is_from(entries) } else { true })
+    and (if @recalled is some(recalled) { @is_current(recalled, entries) } else { true })
+    and (if @search?.hit is some(hit) { @is_current(hit.recalled, entries) } else { true })
 }
 
-spec fn Recalled.is_from(self, entries: [Text]) -> Bool { entries.get(@position) == @stored }
+spec fn Editor.is_current(self, recalled: Recalled, entries: [Text]) -> Bool {
+  entries.get(recalled.position) == recalled.stored
+    and recalled.field.text == @text_for(recalled.stored)
+}
+
+// The text that belongs on the screen when this entry is recalled.
+pub spec fn Editor.text_for(self, stored: Text) -> Text { @scratch_edits.get(stored) else stored }
 
 pub fn Editor.new(options: Options) -> Editor { Editor { options } }
 

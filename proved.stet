@@ -1,9 +1,20 @@
 // Laws about several calls, each written as a function that makes those calls. This file is only
 // here for its proofs, and the package's users can't import it.
 
-import ./recall { Key, Prompt, View }
+part laws/scratch_edits
+
+import ./editor { Recalled }
+import ./recall { Key, Options, Prompt, View }
 
 pub type Event = press(Key) | receive(Text) | set_text(Text, Int)
+
+fn apply(edit prompt: Prompt, event: Event) {
+  match event {
+    :press(key) => prompt.press(key)
+    :receive(entry) => prompt.receive(entry)
+    :set_text(text, caret) => prompt.set_text(text, caret) catch _ {}
+  }
+}
 
 // Whatever happens between leaving the draft and coming back, it's as it was left. This returns
 // true if the opening key left the draft, and the events then came back to it.
@@ -113,7 +124,12 @@ pub proof fn place_is_what_is_shown(prompt: Prompt) {
 }
 
 // The position of the entry that's shown. The draft comes after all the entries.
-spec fn place(prompt: Prompt) -> Int { prompt.editor.recalled?.position else prompt.entries().size }
+spec fn place(prompt: Prompt) -> Int { on_screen(prompt)?.position else prompt.entries().size }
+
+// A search's match covers the entry that the arrows recalled.
+fn on_screen(prompt: Prompt) -> Recalled? {
+  prompt.editor.search?.hit?.recalled else prompt.editor.recalled
+}
 
 // A browse covers the entries that were there when it left the draft.
 spec fn browsed(prompt: Prompt) -> [Text] {

@@ -83,6 +83,7 @@ pub type Prompt {
 pub fn Prompt.new(past: [Text], options: Options = Options {}) -> Prompt {
   claim result.entries() == past.filter(entry => not entry.is_blank())
   claim result.view() == View { text: "", caret: 0 }
+  claim identical(result.editor, Editor.new(options))
 
   var history = History.new()
   for entry in past {

@@ -3,8 +3,8 @@
 
 part of editor
 
-type Search { query: Query, hit: Hit? = none }
-type Hit { recalled: Recalled, span: Span }
+pub data Search { query: Query, hit: Hit? = none }
+pub data Hit { recalled: Recalled, span: Span }
 
 fn Editor.press_in_search(edit self, history: History, key: Key) {
   search = @search else panic("a search is open")

@@ -1,0 +1,76 @@
+// Scratch edits are kept. An entry is known by its stored text, so that all its repeats share one
+// edit.
+
+part of proved
+
+// An entry is shown with its scratch edit, and the mode says whether it has one.
+pub proof fn an_entry_is_shown_as_edited(prompt: Prompt) {
+  spec view = prompt.view()
+
+  claim if view.is_recalled() { shown_entry(prompt) is not none }
+  claim if shown_entry(prompt) is some(entry) {
+    view.text == prompt.editor.text_for(entry)
+      and (view.mode is :search(_)
+        or view.mode == if view.text == entry { :entry } else { :edited_entry })
+  } else {
+    view.text == prompt.draft().text
+  }
+}
+
+// An event can only change the entry that's shown, and only if it's an edit.
+pub fn keep_scratch_edits(edit prompt: Prompt, event: Event) {
+  spec before = old prompt
+
+  claim every entry: Text {
+    prompt.editor.text_for(entry) == before.editor.text_for(entry)
+      or (is_edit(before, event) and shown_entry(before) == entry and shown_entry(prompt) == entry)
+  }
+
+  apply(edit prompt, event)
+}
+
+// The same, from the user's side: whatever happens after I leave an entry, short of sending
+// something, it has the text that I left in it when I next see it.
+pub fn leave_an_entry_and_return(edit prompt: Prompt, leaving_key: Key, events: [Event]) {
+  require on_screen(prompt) is not none
+  proved require not is_edit(prompt, :press(leaving_key))
+  claim if shown_entry(prompt) == shown_entry(old prompt) {
+    prompt.view().text == (old prompt).view().text
+  }
+
+  left = copy (on_screen(prompt) else panic("an entry is shown")).stored
+  prompt.press(leaving_key)
+  for event in events {
+    invariant prompt.editor.text_for(left) == (old prompt).view().text
+
+    if on_screen(prompt)?.stored == left { return }
+    prove shown_entry(prompt) != left
+    keep_scratch_edits(edit prompt, event)
+  }
+}
+
+// Sending drops every scratch edit, but closing a search that found nothing drops none.
+pub fn submit_drops_scratch_edits(edit prompt: Prompt) -> Text? {
+  claim every entry: Text {
+    prompt.editor.text_for(entry)
+      == if result is none { (old prompt).editor.text_for(entry) } else { entry }
+  }
+
+  prompt.submit()
+}
+
+pub proof fn a_new_prompt_has_no_scratch_edits(past: [Text], options: Options, entry: Text) {
+  claim Prompt.new(past, options).editor.text_for(entry) == entry
+}
+
+// The stored text of the entry that's shown.
+spec fn shown_entry(prompt: Prompt) -> Text? { prompt.entries().get(place(prompt)) }
+
+// In a search, typing and erasing backward edit the query.
+spec fn is_edit(prompt: Prompt, event: Event) -> Bool {
+  match event {
+    :press(:insert(_) | :backspace | :delete_word) => prompt.view().mode is not :search(_)
+    :press(:delete | :revert) | :set_text(_, _) => true
+    :press(_) | :receive(_) => false
+  }
+}
