@@ -1,7 +1,7 @@
 // Laws about several calls, each written as a function that makes those calls. This file is only
 // here for its proofs, and the package's users can't import it.
 
-part laws/scratch_edits
+part laws/keys, laws/scratch_edits
 
 import ./editor { Recalled }
 import ./recall { Key, Options, Prompt, View }

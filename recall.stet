@@ -97,6 +97,7 @@ pub fn Prompt.view(self) -> View {
   claim result.text.is_boundary(result.caret)
   claim result.suggestion == ""
     or any entry in @entries() { entry == result.text + result.suggestion }
+  claim result.suggestion == "" or (result.mode is :draft and result.caret == result.text.size)
   claim if result.mode is :draft { result == @draft() }
   claim if result.mode is :entry { @entries().has(result.text) }
 
