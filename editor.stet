@@ -147,13 +147,40 @@ fn Editor.show(edit self, history: History, take field: Field) {
 
 fn Editor.suggestion_for(self, history: History, typed: Str) -> Text {
   claim result == "" or any entry in history.entries { entry == typed + result }
+  claim if @options.suggests and not typed.is_blank() {
+    is_newest_ending(history.entries, typed, result)
+  } else {
+    result == ""
+  }
 
   if not @options.suggests or typed.is_blank() { return "" }
   newest = history.find_older(history.entries.size, entry => has_visible_ending(entry, typed))
   history.entries[newest else return ""][typed.size..]
 }
 
+// Whether this is the ending of the newest entry that adds to what's typed, or is empty if none
+// does.
+pub spec fn is_newest_ending(entries: [Text], typed: [u8], ending: [u8]) -> Bool {
+  opaque
+  if ending.size == 0 {
+    return every entry in entries { not adds_to(entry, typed) }
+  }
+
+  any position, entry in entries {
+    entry == typed + ending
+      and adds_to(entry, typed)
+      and every later in position + 1..entries.size { not adds_to(entries[later], typed) }
+  }
+}
+
+// Whether the entry begins with what's typed, and goes on with more than whitespace.
+pub spec fn adds_to(entry: [u8], typed: [u8]) -> Bool {
+  entry.starts_with(typed) and any c in utf8_chars(entry[typed.size..]) { not is_blank_char(c) }
+}
+
 fn has_visible_ending(entry: Str, typed: Str) -> Bool {
+  claim result == adds_to(entry, typed)
+
   entry.strip_prefix(typed) is some(ending) and not ending.is_blank()
 }
 

@@ -46,7 +46,16 @@ pub fn History.find_older(self, end: Size, matches: pure fn(Str) -> Bool) -> Siz
     not matches(@entries[passed]) or @is_repeated(passed)
   }
 
+  // A repeat is only passed once its newest copy has been, so a walk from the end passes no match.
+  claim if end == @entries.size {
+    every passed in (result else -1) + 1..end { not matches(@entries[passed]) }
+  }
+
   for position in reverse 0..end {
+    invariant if end == @entries.size {
+      every passed in position..end { not matches(@entries[passed]) }
+    }
+
     if matches(@entries[position]) and @is_newest_copy(position) { return position }
   }
 

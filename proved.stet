@@ -1,9 +1,9 @@
 // Laws about several calls, each written as a function that makes those calls. This file is only
 // here for its proofs, and the package's users can't import it.
 
-part laws/keys, laws/scratch_edits
+part laws/keys, laws/scratch_edits, laws/suggestions
 
-import ./editor { Recalled }
+import ./editor { Recalled, adds_to, is_newest_ending }
 import ./recall { Key, Options, Prompt, View }
 
 pub type Event = press(Key) | receive(Text) | set_text(Text, Int)

@@ -112,6 +112,7 @@ pub fn Prompt.entries(self) -> List<Text> { @history.entries + @arrivals }
 
 pub fn Prompt.press(edit self, key: Key) {
   claim @entries() == (old self).entries()
+  claim if (old self).view().mode is :draft { @history.entries == (old self).entries() }
 
   // The draft is out of reach during a browse or a search, and the keys that begin and end one
   // don't touch it.
@@ -143,6 +144,10 @@ pub fn Prompt.set_text(edit self, text: Str, caret: Int) fails BadCaret {
   }
 
   claim @entries() == (old self).entries()
+  claim if succeeds and (old self).view().mode is :draft {
+    @history.entries == (old self).entries()
+  }
+
   claim if (old self).view().is_recalled() { @draft() == (old self).draft() }
 
   if not text.is_boundary(caret) { fail BadCaret { caret } }
