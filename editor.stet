@@ -5,7 +5,7 @@ part searching
 
 import ./field { Field, first_word }
 import ./history { History }
-import ./query { Query }
+import ./query { Query, has_query }
 import ./recall { Key, Mode, Options, SearchStatus, Span, View }
 
 pub type Editor {
@@ -30,7 +30,7 @@ pub data Recalled { position: Size, stored: Text, field: Field, is_filtered: Boo
 pub spec fn Editor.fits(self, entries: [Text]) -> Bool {
   (@suggestion == "" or any entry in entries { entry == @draft.text + @suggestion })
     and (if @recalled is some(recalled) { @is_current(recalled, entries) } else { true })
-    and (if @search?.hit is some(hit) { @is_current(hit.recalled, entries) } else { true })
+    and (if @search is some(search) { @is_true_to(search, entries) } else { true })
 }
 
 spec fn Editor.is_current(self, recalled: Recalled, entries: [Text]) -> Bool {

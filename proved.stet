@@ -1,9 +1,10 @@
 // Laws about several calls, each written as a function that makes those calls. This file is only
 // here for its proofs, and the package's users can't import it.
 
-part laws/keys, laws/scratch_edits, laws/suggestions
+part laws/keys, laws/scratch_edits, laws/search, laws/suggestions
 
 import ./editor { Recalled, adds_to, is_newest_ending }
+import ./query { has_query }
 import ./recall { Key, Options, Prompt, View }
 
 pub type Event = press(Key) | receive(Text) | set_text(Text, Int)

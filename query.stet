@@ -4,11 +4,20 @@ import unicode
 import ./recall { Span }
 
 pub type Query { pub readonly text: Text, folded: Text }
+  claim @folded == unicode.folded(@text)
+
+// Whether the text contains the query, in either case. No text has an empty query.
+pub spec fn has_query(text: [u8], query: [u8]) -> Bool {
+  opaque
+  query.size > 0 and unicode.folded(text).contains(unicode.folded(query))
+}
 
 pub fn Query.new(text: Str) -> Query { Query { text, folded: unicode.fold_simple(text) } }
 
 // An empty query matches nothing, so that opening a search doesn't yet recall an entry.
 pub fn Query.matches(self, entry: Str) -> Bool {
+  claim result == has_query(entry, @text)
+
   not @text.is_empty() and unicode.fold_simple(entry).contains(@folded)
 }
 

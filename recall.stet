@@ -181,6 +181,7 @@ pub fn Prompt.submit(edit self) -> Text? {
 }
 
 fn Prompt.admit_arrivals(edit self) {
+  proved require @editor.is_at_draft()
   claim @history.entries == (old self).entries() and @arrivals == []
 
   arrivals = replace(edit @arrivals, [])

@@ -6,6 +6,15 @@ part of editor
 pub data Search { query: Query, hit: Hit? = none }
 pub data Hit { recalled: Recalled, span: Span }
 
+// A match has the query in it, and a search is only without one if no entry has.
+spec fn Editor.is_true_to(self, search: Search, entries: [Text]) -> Bool {
+  if search.hit is some(hit) {
+    @is_current(hit.recalled, entries) and has_query(hit.recalled.field.text, search.query.text)
+  } else {
+    every entry in entries { not has_query(@text_for(entry), search.query.text) }
+  }
+}
+
 fn Editor.press_in_search(edit self, history: History, key: Key) {
   search = @search else panic("a search is open")
   typed = Field.at_end_of(search.query.text)
@@ -14,11 +23,11 @@ fn Editor.press_in_search(edit self, history: History, key: Key) {
     :backspace => @search = @search_for(history, typed.erased(:left).text)
     :delete_word => @search = @search_for(history, typed.erased(:word_left).text)
     :search | :up => if search.hit is some(hit) {
-      older = history.find_older(hit.recalled.position, entry => @is_hit(search.query, entry))
+      older = @older_hit(history, search.query, hit.recalled.position)
       if older is some(position) { @search = @search_at(history, search.query, position) }
     }
     :down => if search.hit is some(hit) {
-      newer = history.find_newer(hit.recalled.position, entry => @is_hit(search.query, entry))
+      newer = @newer_hit(history, search.query, hit.recalled.position)
       if newer is some(position) { @search = @search_at(history, search.query, position) }
     }
     :cancel => @search = none
@@ -37,12 +46,24 @@ fn Editor.close_search(edit self) -> Bool {
 
 // Each new query starts from the newest entry.
 fn Editor.search_for(self, history: History, typed: Str) -> Search {
+  claim result.query.text == typed and @is_true_to(result, history.entries)
+  claim if result.hit is some(hit) {
+    every newer in hit.recalled.position + 1..history.entries.size {
+      not has_query(@text_for(history.entries[newer]), typed)
+    }
+  }
+
   query = Query.new(typed)
   newest = history.find_older(history.entries.size, entry => @is_hit(query, entry))
   if newest is some(position) { @search_at(history, query, position) } else { Search { query } }
 }
 
 fn Editor.search_at(self, history: History, query: Query, position: Size) -> Search {
+  proved require history.entries.get(position) is some(entry)
+    and has_query(@text_for(entry), query.text)
+  claim result.query.text == query.text and result.hit?.recalled.position == position
+  claim @is_true_to(result, history.entries)
+
   stored = history.entries[position]
   text = @as_edited(stored)
   span = query.locate(text)
@@ -51,4 +72,30 @@ fn Editor.search_at(self, history: History, query: Query, position: Size) -> Sea
   Search { query, hit: Hit { recalled, span } }
 }
 
-fn Editor.is_hit(self, query: Query, stored: Str) -> Bool { query.matches(@as_edited(stored)) }
+fn Editor.older_hit(self, history: History, query: Query, end: Size) -> Size? {
+  require end <= history.entries.size
+  claim if result is some(found) { found < end and @is_stop(history, query, found) }
+  claim every passed in (result else -1) + 1..end { not @is_stop(history, query, passed) }
+
+  history.find_older(end, entry => @is_hit(query, entry))
+}
+
+fn Editor.newer_hit(self, history: History, query: Query, start: Size) -> Size? {
+  claim if result is some(found) { start < found and @is_stop(history, query, found) }
+  claim every passed in start + 1..(result else history.entries.size) {
+    not @is_stop(history, query, passed)
+  }
+
+  history.find_newer(start, entry => @is_hit(query, entry))
+}
+
+spec fn Editor.is_stop(self, history: History, query: Query, position: Int) -> Bool {
+  entry = history.entries.get(position) else return false
+  has_query(@text_for(entry), query.text) and not history.is_repeated(position)
+}
+
+fn Editor.is_hit(self, query: Query, stored: Str) -> Bool {
+  claim result == has_query(@text_for(stored), query.text)
+
+  query.matches(@as_edited(stored))
+}

@@ -1,0 +1,106 @@
+// What a search finds. It covers the entries that were there when the prompt left the draft, and
+// reads each with its scratch edit.
+
+part of proved
+
+// A match contains the query, and a search only finds nothing if no entry does.
+pub proof fn a_search_finds_its_query(prompt: Prompt) {
+  spec view = prompt.view()
+
+  claim if view.mode is :search(status) {
+    if status.found is none {
+      every position in 0..prompt.history.entries.size { not is_match(prompt, position) }
+    } else {
+      has_query(view.text, status.query) and is_match(prompt, place(prompt))
+    }
+  }
+}
+
+// Typing and erasing edit the end of the query, and the search then shows the newest match.
+pub fn edit_the_query(edit prompt: Prompt, key: Key) {
+  require prompt.view().mode is :search(_), key is :insert(_) | :backspace | :delete_word
+  spec before = query_of(old prompt)
+
+  claim prompt.view().mode is :search(_) and prompt.history.entries == (old prompt).history.entries
+  claim if key is :insert(typed) {
+    query_of(prompt) == before + typed
+  } else {
+    before.starts_with(query_of(prompt))
+  }
+
+  claim if prompt.view().is_recalled() {
+    every newer in place(prompt) + 1..prompt.history.entries.size { not is_match(prompt, newer) }
+  }
+
+  prompt.press(key)
+}
+
+// Up and search go to the next older match, or stay if there's none.
+pub fn go_to_an_older_match(edit prompt: Prompt, key: Key) {
+  require prompt.view().mode is :search(_), prompt.view().is_recalled(), key is :up | :search
+  spec before = old prompt
+
+  claim prompt.view().mode is :search(_) and query_of(prompt) == query_of(before)
+  claim place(prompt) == place(before)
+    or (place(prompt) < place(before) and is_search_stop(before, place(prompt)))
+  claim every passed in 0..place(before) {
+    if is_search_stop(before, passed) { passed <= place(prompt) < place(before) }
+  }
+
+  prompt.press(key)
+}
+
+// Down goes to the next newer match, or stays if there's none.
+pub fn go_to_a_newer_match(edit prompt: Prompt) {
+  require prompt.view().mode is :search(_), prompt.view().is_recalled()
+  spec before = old prompt
+
+  claim prompt.view().mode is :search(_) and query_of(prompt) == query_of(before)
+  claim place(prompt) == place(before)
+    or (place(prompt) > place(before) and is_search_stop(before, place(prompt)))
+  claim every passed in place(before) + 1..before.history.entries.size {
+    if is_search_stop(before, passed) { place(before) < place(prompt) <= passed }
+  }
+
+  prompt.press(:down)
+}
+
+// Accept takes the match as it's shown, or just closes a search that has found nothing.
+pub fn take_the_match(edit prompt: Prompt) {
+  require prompt.view().mode is :search(_)
+  claim prompt.view().mode is not :search(_) and place(prompt) == place(old prompt)
+  claim prompt.view().text == (old prompt).view().text
+    and prompt.view().caret == (old prompt).view().caret
+
+  prompt.press(:accept)
+}
+
+// Each other key that ends a search, apart from cancel, is accept and then that key, so the laws in
+// keys.stet cover it. If nothing was found, it's only accept.
+pub fn act_on_the_match(edit direct: Prompt, edit in_steps: Prompt, key: Key) {
+  proved require identical(direct, in_steps)
+  require direct.view().mode is :search(_)
+  require key is :left | :right | :word_left | :word_right | :home | :end | :delete | :revert
+  claim identical(direct, in_steps)
+
+  has_match = direct.view().is_recalled()
+  direct.press(key)
+  in_steps.press(:accept)
+  if has_match { in_steps.press(key) }
+}
+
+spec fn query_of(prompt: Prompt) -> [u8] {
+  if prompt.view().mode is :search(status) { status.query } else { [] }
+}
+
+spec fn is_match(prompt: Prompt, position: Int) -> Bool {
+  entry = prompt.history.entries.get(position) else return false
+  has_query(prompt.editor.text_for(entry), query_of(prompt))
+}
+
+// A match is only skipped if a newer entry is the same as it.
+spec fn is_search_stop(prompt: Prompt, position: Int) -> Bool {
+  entries = prompt.history.entries
+  is_match(prompt, position)
+    and every later in position + 1..entries.size { entries[later] != entries[position] }
+}
