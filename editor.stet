@@ -5,7 +5,7 @@ part searching
 
 import ./field { Field, first_word }
 import ./history { History }
-import ./query { Query, has_query }
+import ./query { Query, has_query, marks_query }
 import ./recall { Key, Mode, Options, SearchStatus, Span, View }
 
 pub type Editor {

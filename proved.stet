@@ -4,7 +4,7 @@
 part laws/keys, laws/scratch_edits, laws/search, laws/suggestions
 
 import ./editor { Recalled, adds_to, is_newest_ending }
-import ./query { has_query }
+import ./query { has_query, marks_query }
 import ./recall { Key, Options, Prompt, View }
 
 pub type Event = press(Key) | receive(Text) | set_text(Text, Int)

@@ -9,7 +9,9 @@ pub data Hit { recalled: Recalled, span: Span }
 // A match has the query in it, and a search is only without one if no entry has.
 spec fn Editor.is_true_to(self, search: Search, entries: [Text]) -> Bool {
   if search.hit is some(hit) {
-    @is_current(hit.recalled, entries) and has_query(hit.recalled.field.text, search.query.text)
+    @is_current(hit.recalled, entries)
+      and has_query(hit.recalled.field.text, search.query.text)
+      and marks_query(hit.recalled.field.text, hit.span, search.query.text)
   } else {
     every entry in entries { not has_query(@text_for(entry), search.query.text) }
   }

@@ -3,15 +3,18 @@
 
 part of proved
 
-// A match contains the query, and a search only finds nothing if no entry does.
+// A match contains the query, just where it's marked, and a search only finds nothing if no entry
+// does.
 pub proof fn a_search_finds_its_query(prompt: Prompt) {
   spec view = prompt.view()
 
   claim if view.mode is :search(status) {
-    if status.found is none {
-      every position in 0..prompt.history.entries.size { not is_match(prompt, position) }
+    if status.found is some(span) {
+      has_query(view.text, status.query)
+        and marks_query(view.text, span, status.query)
+        and is_match(prompt, place(prompt))
     } else {
-      has_query(view.text, status.query) and is_match(prompt, place(prompt))
+      every position in 0..prompt.history.entries.size { not is_match(prompt, position) }
     }
   }
 }
