@@ -81,6 +81,8 @@ pub fn Editor.press(edit self, history: History, key: Key) {
 }
 
 fn Editor.press_in_field(edit self, history: History, key: Key) {
+  proved require @fits(history.entries)
+
   match key {
     :insert(typed) => @show(history, @field().inserted(typed))
     :backspace => @show(history, @field().erased(:left))
@@ -186,6 +188,8 @@ fn has_visible_ending(entry: Str, typed: Str) -> Bool {
 
 // Moves the suggestion's first bytes into the draft, and goes on suggesting the rest.
 fn Editor.accept_suggestion(edit self, history: History, size: Size) {
+  proved require @suggestion.is_boundary(size)
+
   @draft = Field.at_end_of(@draft.text + @suggestion[..size])
   rest = @suggestion[size..]
   @suggestion = if rest.is_blank() { @suggestion_for(history, @draft.text) } else { rest }
@@ -194,6 +198,8 @@ fn Editor.accept_suggestion(edit self, history: History, size: Size) {
 // The caret lands on the line from which the same arrow goes on, so that holding an arrow down
 // doesn't crawl through the lines of each entry.
 fn Editor.recall_older(edit self, history: History) {
+  proved require @fits(history.entries)
+
   end = @recalled?.position else history.entries.size
   is_filtered = @recalled?.is_filtered else @options.filters_by_prefix
   position = history.find_older(end, entry => @is_offered(entry, is_filtered)) else return

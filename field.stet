@@ -74,10 +74,16 @@ pub fn Field.moved_down(self) -> Field? {
 
 // Goes as far along the line that begins at `start` as it can without passing the goal column.
 fn Field.moved_to_line(self, start: Size) -> Field {
+  proved require start == 0 or @text.get(start - 1) == '\n'
+
   goal = @goal_column else width(@text[line_start(@text, @caret)..@caret])
   var caret = start, column = 0
-  for grapheme in unicode.graphemes(@text[start..line_end(@text, start)]) {
-    column += grapheme_width(grapheme)
+  end = line_end(@text, start)
+  for grapheme in unicode.graphemes(@text[start..end]) {
+    invariant start <= caret <= end and @text.is_boundary(caret)
+    invariant _rest.rest == @text.bytes[caret..end]
+
+    column = column_after(column, grapheme)
     if column > goal { break }
     caret += grapheme.size
   }
@@ -98,10 +104,9 @@ fn Field.target(self, motion: Motion) -> Size {
 
 // Returns the start of the text, up to the end of its first word. Only whitespace ends a word.
 pub fn first_word(text: Str) -> Str {
-  (_, from_word) = unicode.split_prefix_where(text, c => c.is_space())
-  (_, after_word) = unicode.split_prefix_where(from_word, c => not c.is_space())
-  word = text[..text.size - after_word.size]
-  text[..grapheme_end(text, word.size - 1)]
+  (spaces, from_word) = unicode.split_prefix_where(text, c => c.is_space())
+  (word, _) = unicode.split_prefix_where(from_word, c => not c.is_space())
+  text[..grapheme_end(text, spaces.size + word.size - 1)]
 }
 
 fn last_word_start(text: Str) -> Size {
@@ -117,20 +122,27 @@ fn grapheme_end(text: Str, at: Int) -> Size {
 }
 
 fn line_start(text: Str, at: Size) -> Size {
+  proved require at <= text.size
+
   if text.bytes[..at].find_last('\n') is some(line_break) { line_break + 1 } else { 0 }
 }
 
 // Returns where the line's LF or CR LF begins, or the end of the text if it has neither.
 fn line_end(text: Str, at: Size) -> Size {
+  proved require at <= text.size
+
   end = at + (text.bytes[at..].find('\n') else return text.size)
   if end > 0 and text[end - 1] == '\r' { end - 1 } else { end }
 }
 
 fn width(line: Str) -> Int {
   var columns = 0
-  for grapheme in unicode.graphemes(line) { columns += grapheme_width(grapheme) }
+  for grapheme in unicode.graphemes(line) { columns = column_after(columns, grapheme) }
   columns
 }
 
 // Unicode gives a tab no width, but the caret has to tell its two sides apart.
-fn grapheme_width(grapheme: Str) -> Int { max(unicode.display_width(grapheme), 1) }
+pub fn column_after(column: Int, grapheme: Str) -> Int {
+  columns = max(unicode.display_width(grapheme), 1)
+  column.checked_add(columns) else panic("no line that fits in memory is this wide")
+}

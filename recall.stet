@@ -4,8 +4,10 @@
 
 pub module
 
+must only panic explicitly
+
 import ./editor { Editor }
-import ./field { Field }
+import ./field { Field, column_after }
 import ./history { History }
 
 // What a key means. The caller chooses which keys and modifiers stand for each.
@@ -81,6 +83,7 @@ pub type Prompt {
 // Starts with an empty draft. The past entries go from oldest to newest, and blank ones are
 // dropped.
 pub fn Prompt.new(past: [Text], options: Options = Options {}) -> Prompt {
+  claim never panics
   claim result.entries() == past.filter(entry => not entry.is_blank())
   claim result.view() == View { text: "", caret: 0 }
   claim identical(result.editor, Editor.new(options))
@@ -94,6 +97,7 @@ pub fn Prompt.new(past: [Text], options: Options = Options {}) -> Prompt {
 }
 
 pub fn Prompt.view(self) -> View {
+  claim never panics
   claim result.text.is_boundary(result.caret)
   claim result.suggestion == ""
     or any entry in @entries() { entry == result.text + result.suggestion }
@@ -111,6 +115,7 @@ pub fn Prompt.draft(self) -> View { @editor.draft_view() }
 pub fn Prompt.entries(self) -> List<Text> { @history.entries + @arrivals }
 
 pub fn Prompt.press(edit self, key: Key) {
+  claim never panics except [column_after]
   claim @entries() == (old self).entries()
   claim if (old self).view().mode is :draft { @history.entries == (old self).entries() }
 
@@ -127,6 +132,7 @@ pub fn Prompt.press(edit self, key: Key) {
 // Stores an entry from another session, unless it's blank. The view doesn't change, and a browse
 // that's in progress won't meet the entry.
 pub fn Prompt.receive(edit self, entry: Str) {
+  claim never panics
   claim @entries() == (old self).entries() + if entry.is_blank() { [] } else { [entry] }
   claim @view() == (old self).view() and @draft() == (old self).draft()
 
@@ -136,6 +142,7 @@ pub fn Prompt.receive(edit self, entry: Str) {
 // Replaces the text and the caret that are shown, whether they're the draft's or an entry's. Use it
 // for a saved draft, a click, or a text box that does its own editing.
 pub fn Prompt.set_text(edit self, text: Str, caret: Int) fails BadCaret {
+  claim never panics
   claim fails == not text.is_boundary(caret)
   claim if fails {
     identical(self, old self)
@@ -163,6 +170,7 @@ pub fn Prompt.set_text(edit self, text: Str, caret: Int) fails BadCaret {
 pub fn Prompt.submit(edit self) -> Text? {
   spec shown = (old self).view()
 
+  claim never panics
   claim (result is none) == (shown.mode is :search(status) and status.found is none)
   claim if result is some(sent) { sent == shown.text }
   claim if result is some(sent) and sent.starts_with((old self).draft().text) {

@@ -18,6 +18,8 @@ spec fn Editor.is_true_to(self, search: Search, entries: [Text]) -> Bool {
 }
 
 fn Editor.press_in_search(edit self, history: History, key: Key) {
+  proved require @fits(history.entries) and @search is not none
+
   search = @search else panic("a search is open")
   typed = Field.at_end_of(search.query.text)
   match key {
