@@ -43,6 +43,14 @@ pub spec fn Field.is_on_first_line(self) -> Bool { not @text.bytes[..@caret].has
 
 pub spec fn Field.is_on_last_line(self) -> Bool { not @text.bytes[@caret..].has('\n') }
 
+// Whether `lower` is on the line after the one that `upper` is on.
+pub spec fn is_one_line_on(text: [u8], upper: Int, lower: Int) -> Bool {
+  opaque
+  any line_break in upper..lower {
+    every at in upper..lower { (text.get(at) == '\n') == (at == line_break) }
+  }
+}
+
 pub fn Field.inserted(self, typed: Str) -> Field {
   Field { text: @text[..@caret] + typed + @text[@caret..], caret: @caret + typed.size }
 }
@@ -58,7 +66,9 @@ pub fn Field.moved(self, motion: Motion) -> Field { Field { text: @text, caret: 
 
 pub fn Field.moved_up(self) -> Field? {
   claim (result is none) == @is_on_first_line()
-  claim if result is some(field) { field.text == @text }
+  claim if result is some(field) {
+    field.text == @text and is_one_line_on(@text, field.caret, @caret)
+  }
 
   line_break = try @text.bytes[..@caret].find_last('\n')
   @moved_to_line(line_start(@text, line_break))
@@ -66,7 +76,9 @@ pub fn Field.moved_up(self) -> Field? {
 
 pub fn Field.moved_down(self) -> Field? {
   claim (result is none) == @is_on_last_line()
-  claim if result is some(field) { field.text == @text }
+  claim if result is some(field) {
+    field.text == @text and is_one_line_on(@text, @caret, field.caret)
+  }
 
   line_break = @caret + try @text.bytes[@caret..].find('\n')
   @moved_to_line(line_break + 1)
@@ -75,6 +87,8 @@ pub fn Field.moved_down(self) -> Field? {
 // Goes as far along the line that begins at `start` as it can without passing the goal column.
 fn Field.moved_to_line(self, start: Size) -> Field {
   proved require start == 0 or @text.get(start - 1) == '\n'
+  claim result.text == @text and start <= result.caret
+  claim every at in start..result.caret { @text[at] != '\n' }
 
   goal = @goal_column else width(@text[line_start(@text, @caret)..@caret])
   var caret = start, column = 0

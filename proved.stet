@@ -4,6 +4,7 @@
 part laws/keys, laws/scratch_edits, laws/search, laws/suggestions
 
 import ./editor { Recalled, adds_to, is_newest_ending }
+import ./field { is_one_line_on }
 import ./query { has_query, marks_query }
 import ./recall { Key, Options, Prompt, View }
 
@@ -80,13 +81,15 @@ pub fn browse_with_and_without_arrivals(start: Prompt, events: [Event]) -> Bool 
 }
 
 // From the first line, up goes to the next older stop, or stays if there's none. From any other
-// line, it only moves the caret.
+// line, it only moves the caret up a line.
 pub fn press_up(edit prompt: Prompt) {
   require prompt.view().mode is not :search(_)
   spec before = old prompt
 
   claim if before.view().text.bytes[..before.view().caret].has('\n') {
-    place(prompt) == place(before) and prompt.view().text == before.view().text
+    place(prompt) == place(before)
+      and prompt.view().text == before.view().text
+      and is_one_line_on(before.view().text, prompt.view().caret, before.view().caret)
   } else {
     place(prompt) <= place(before)
       and (place(prompt) == place(before) or is_stop(before, place(prompt)))
@@ -95,17 +98,22 @@ pub fn press_up(edit prompt: Prompt) {
       }
   }
 
+  // The caret lands on the entry's first line, so the next press goes straight on.
+  claim place(prompt) == place(before) or not left_of(prompt.view()).has('\n')
+
   prompt.press(:up)
 }
 
 // From an entry's last line, down goes to the next newer stop, or to the draft if there's none.
-// From any other line, it only moves the caret.
+// From any other line, it only moves the caret down a line.
 pub fn press_down(edit prompt: Prompt) {
   require prompt.view().mode is :entry | :edited_entry
   spec before = old prompt
 
   claim if before.view().text.bytes[before.view().caret..].has('\n') {
-    place(prompt) == place(before) and prompt.view().text == before.view().text
+    place(prompt) == place(before)
+      and prompt.view().text == before.view().text
+      and is_one_line_on(before.view().text, before.view().caret, prompt.view().caret)
   } else {
     place(prompt) > place(before)
       and (prompt.view().mode is :draft or is_stop(before, place(prompt)))
@@ -115,7 +123,30 @@ pub fn press_down(edit prompt: Prompt) {
   prompt.press(:down)
 }
 
-// Ties the two laws above to what's on the screen.
+// A browse keeps the filter that it began with. That's the options' if it began at the draft, and
+// none if it began at a search's match.
+pub fn keep_the_filter(edit prompt: Prompt, event: Event) {
+  spec before = old prompt
+
+  claim prompt.editor.options == before.editor.options
+  claim if prompt.view().mode is :entry | :edited_entry and before.view().mode is not :search(_) {
+    is_filtered(prompt) == is_filtered(before)
+  }
+
+  claim if prompt.view().mode is :search(_) and prompt.view().is_recalled() {
+    not is_filtered(prompt)
+  }
+
+  claim if before.view().mode is :search(_)
+      and prompt.view().mode is not :search(_)
+      and event is not :press(:cancel) {
+    is_filtered(prompt) == is_filtered(before)
+  }
+
+  apply(edit prompt, event)
+}
+
+// Ties the laws of the arrows to what's on the screen.
 pub proof fn place_is_what_is_shown(prompt: Prompt) {
   spec view = prompt.view()
 
@@ -137,14 +168,17 @@ spec fn browsed(prompt: Prompt) -> [Text] {
   if prompt.view().mode is :draft { prompt.entries() } else { prompt.history.entries }
 }
 
+spec fn is_filtered(prompt: Prompt) -> Bool {
+  on_screen(prompt)?.is_filtered else prompt.editor.options.filters_by_prefix
+}
+
 // Whether the arrows should show this entry: it has the prefix, it isn't the same as the draft, and
 // no newer entry is the same as it.
 spec fn is_stop(prompt: Prompt, position: Int) -> Bool {
   entries = browsed(prompt)
   entry = entries.get(position) else return false
   draft = prompt.draft()
-  is_filtered = prompt.editor.recalled?.is_filtered else prompt.editor.options.filters_by_prefix
-  (not is_filtered or entry.starts_with(draft.text.bytes[..draft.caret]))
+  (not is_filtered(prompt) or entry.starts_with(draft.text.bytes[..draft.caret]))
     and entry != draft.text
     and every later in position + 1..entries.size { entries[later] != entry }
 }

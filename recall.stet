@@ -86,7 +86,7 @@ pub fn Prompt.new(past: [Text], options: Options = Options {}) -> Prompt {
   claim never panics
   claim result.entries() == past.filter(entry => not entry.is_blank())
   claim result.view() == View { text: "", caret: 0 }
-  claim identical(result.editor, Editor.new(options))
+  claim identical(result.editor, Editor.new(options)) and result.editor.options == options
 
   var history = History.new()
   for entry in past {

@@ -10,6 +10,7 @@ pub data Hit { recalled: Recalled, span: Span }
 spec fn Editor.is_true_to(self, search: Search, entries: [Text]) -> Bool {
   if search.hit is some(hit) {
     @is_current(hit.recalled, entries)
+      and not hit.recalled.is_filtered
       and has_query(hit.recalled.field.text, search.query.text)
       and marks_query(hit.recalled.field.text, hit.span, search.query.text)
   } else {
