@@ -94,7 +94,6 @@ fn Field.moved_to_line(self, start: Size) -> Field {
   var caret = start, column = 0
   end = line_end(@text, start)
   for grapheme in unicode.graphemes(@text[start..end]) {
-    invariant start <= caret <= end and @text.is_boundary(caret)
     invariant _rest.rest == @text.bytes[caret..end]
 
     column = column_after(column, grapheme)

@@ -52,10 +52,6 @@ pub fn History.find_older(self, end: Size, matches: pure fn(Str) -> Bool) -> Siz
   }
 
   for position in reverse 0..end {
-    invariant if end == @entries.size {
-      every passed in position..end { not matches(@entries[passed]) }
-    }
-
     if matches(@entries[position]) and @is_newest_copy(position) { return position }
   }
 

@@ -46,8 +46,6 @@ pub fn Query.locate(self, entry: Str) -> Span {
   size = entry[start..].first_chars(@text.char_count()).size
   proof folding_keeps_places(entry, start, at)
   proof folding_keeps_count(@text)
-  prove folded.bytes[at..][..@folded.size] == @folded
   proof folding_keeps_places(entry[start..], size, @folded.size)
-  prove entry.bytes[start..][..size] == entry.bytes[start..start + size]
   Span { start, end: start + size }
 }

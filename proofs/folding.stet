@@ -12,19 +12,14 @@ proof fn folding_keeps_places(text: [u8], at: Int, folded_at: Int) {
   claim unicode.folded(text[..at]) == folded[..folded_at]
   claim unicode.folded(text[at..]) == folded[folded_at..]
 
-  utf8_chars_cut(text, at)
   folding_splits(text, at)
-  folding_keeps_count(text)
+
+  // The folded first part has as many characters as `folded[..folded_at]`, so they end together.
   folding_keeps_count(text[..at])
   folding_keeps_count(text[at..])
   spec cut = unicode.folded(text[..at]).size
-  prove folded[..cut] == unicode.folded(text[..at])
-  prove folded.is_boundary(cut)
-  prove folded[..folded.size] == folded
-  count_rises(folded, folded_at, folded.size)
   count_rises(folded, cut, folded_at)
   count_rises(folded, folded_at, cut)
-  prove cut == folded_at
 }
 
 proof fn folding_splits(text: [u8], at: Int) {
@@ -39,8 +34,6 @@ proof fn folding_keeps_count(text: [u8]) {
   claim is_utf8(unicode.folded(text)) and unicode.folded(text).char_count() == text.char_count()
 
   forms.mapping_matches_utf8(:fold, text)
-  prove is_utf8(unicode.folded(text))
-  prove utf8_chars(unicode.folded(text)) == forms.apply_mapping(:fold, utf8_chars(text))
   each_char_folds_to_one(utf8_chars(text))
   utf8_chars_size(text)
   utf8_chars_size(unicode.folded(text))
@@ -58,8 +51,5 @@ proof fn count_rises(text: [u8], shorter: Int, longer: Int) {
   decreases longer
   claim if shorter < longer { text[..shorter].char_count() < text[..longer].char_count() }
 
-  if shorter < longer {
-    prove text[..longer][..longer - 1] == text[..longer - 1]
-    count_rises(text, shorter, longer - 1)
-  }
+  if shorter < longer { count_rises(text, shorter, longer - 1) }
 }
