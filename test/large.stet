@@ -56,4 +56,11 @@ fn main() {
   prompt = Prompt.new([])
   check(edit prompt, "paste a megabyte", [:insert(draft)], draft)
   check(edit prompt, "move through it", [:up, :up, :left, :down, :word_left, :right], draft)
+
+  // Finding where a grapheme begins scans back over all of such a run.
+  for run in ["🇳🇴".repeat(125_000), "e" + "\u{301}".repeat(500_000)] {
+    prompt = Prompt.new(["{run}!"])
+    keys: List<Key> = [:search, :insert("!"), :left, :right, :word_left, :word_right]
+    check(edit prompt, "move through a megabyte of flags or accents", keys, "{run}!")
+  }
 }

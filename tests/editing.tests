@@ -79,6 +79,10 @@ test "set_text refuses a caret that's outside the text or inside a character" {
   expect after(edit prompt, []) == "|"
 }
 
+test "a refused caret is named in its failure's message" {
+  expect "{BadCaret { caret: 2 }}" == "byte 2 isn't a place in the text where a caret can be"
+}
+
 test "setting the text that's already shown keeps the caret's column" {
   var prompt = Prompt.new([])
   _ = after(edit prompt, [:insert("abc\n\nde"), :up])
