@@ -172,7 +172,8 @@ pub fn Prompt.submit(edit self) -> Text? {
 
   claim never panics
   claim (result is none) == (shown.mode is :search(status) and status.found is none)
-  claim if result is some(sent) { sent == shown.text }
+  claim if result is some(sent) { sent == shown.text and @view().mode is :draft }
+  claim @editor.options == old @editor.options
   claim if result is some(sent) and sent.starts_with((old self).draft().text) {
     @draft() == View { text: "", caret: 0 }
   } else {

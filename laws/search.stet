@@ -68,6 +68,28 @@ pub fn go_to_a_newer_match(edit prompt: Prompt) {
   prompt.press(:down)
 }
 
+// Whatever happens in a search, canceling it shows just what was shown before it began, and a
+// browse goes on from there. This returns false if one of the events ended the search first.
+pub fn search_and_cancel(edit prompt: Prompt, events: [Event]) -> Bool {
+  require prompt.view().mode is not :search(_)
+  claim if result {
+    prompt.view() == (old prompt).view()
+      and identical(prompt.editor.recalled, (old prompt).editor.recalled)
+  }
+
+  prompt.press(:search)
+  for event in events {
+    invariant prompt.view().mode is :search(_) and prompt.draft() == (old prompt).draft()
+    invariant identical(prompt.editor.recalled, (old prompt).editor.recalled)
+
+    apply(edit prompt, event)
+    if prompt.view().mode is not :search(_) { return false }
+  }
+
+  prompt.press(:cancel)
+  true
+}
+
 // Accept takes the match as it's shown, or just closes a search that has found nothing.
 pub fn take_the_match(edit prompt: Prompt) {
   require prompt.view().mode is :search(_)
