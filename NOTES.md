@@ -12,12 +12,14 @@
 4. Entries from other sessions never shift what I'm browsing.
 5. Browsing shows me every entry that matches, newest first, and none of them twice.
 6. A suggestion is the rest of a real entry, and it's never sent unless I accept it.
+7. An entry that I edited and left is as I left it when I come back, until I send something.
+8. What a search finds has my query in it, and a search misses no entry that does.
 
 ## Other rules
-- Blank entries are dropped, wherever they come from. Others are stored exactly, including repeats.
+- Blank entries are dropped, wherever they come from, and zero-width spaces and joiners count as blank. Others are stored exactly, including repeats.
 - A repeated entry is shown at its newest place, and its scratch edit goes with it.
 - `up` leaves the caret at the end of an entry's first line, and `down` at the end of its last, so that the same arrow goes straight on.
-- A line ends at LF or CR LF. The caret moves by graphemes, and keeps its column through short lines, where a wide character counts as two.
+- A line ends at LF or CR LF. The caret moves by graphemes, and keeps its column through short lines, where a wide character counts as two, and a tab or an invisible character as one.
 - A key that moves the caret never leaves it inside a grapheme. An edit that joins two graphemes may, so that typing goes on in order, and so may `set_text`.
 - Only whitespace ends a word, and a word takes in the whole of its first and last graphemes.
 - The filter and suggestions read the stored text, and tell upper from lower case. A search reads the text with its scratch edit, and ignores case.

@@ -60,18 +60,44 @@ If your text box wraps lines or edits its own text, call `set_text` after each c
 
 ## What's proved
 
-These hold for every history and every call that returns. The laws about several calls are in [proved.stet](proved.stet).
+These hold for every history and every call. The laws are in [proved.stet](proved.stet) and [laws/](laws/). They take Stet's `unicode` package as right, including what "ignoring case" means.
 
+**The draft and the stored entries**
 - Coming back from a browse or a search shows the draft's text, caret and suggestion as they were left, whatever keys were pressed, entries were edited or arrivals came in between. Two presses of `cancel` always get back.
 - No key, and no `set_text`, changes the stored entries. `submit` and `receive` only add one at the end.
-- Outside a search, `up` from any line but the first keeps the same text and the same place in the history.
-- From the first line, `up` goes to the next older entry that passes the filter, and from an entry's last line, `down` goes to the next newer one or to the draft. They miss none, and skip only those that equal a newer entry or the draft.
-- An arrival never changes the view. A browse or a search shows the same thing at each step as it would have with no arrivals during it.
-- The draft and its suggestion add up to a stored entry, and `submit` returns the text without the suggestion.
 - Sending clears the draft only if what was sent begins with all of it.
+- An arrival never changes the view. A browse or a search shows the same thing at each step as it would have with no arrivals during it.
+
+**The arrows,** outside a search
+- `up` from any line but the first moves the caret to the line above, in the same text. No key but `up` and `search` leaves the draft.
+- From the first line, `up` goes to the next older entry that passes the filter, and from an entry's last line, `down` goes to the next newer one or to the draft. They miss none, and skip only those that equal a newer entry or the draft.
+- A browse from the draft is filtered if the options say so, and one from a search's match isn't.
+
+**Scratch edits**
+- An entry that I leave has the text that I left in it when I next see it, by the arrows or by a search, unless something was sent in between.
+- An edit changes only the entry that's shown. An entry that hasn't been edited shows its stored text, and so does one after `revert`, and all of them after sending.
+
+**Suggestions**
+- The draft and its suggestion add up to a stored entry, and `submit` returns the text without the suggestion.
+- Only `right`, `word_right` and `accept` move a suggestion into the text, and only while it's shown. They add its beginning and nothing else: all of it, or for `word_right` at least some. Outside a search, typing adds just what was typed, at the caret, and the erasing keys only take away text beside the caret.
+- An edit that leaves the caret at the end of the draft offers the ending of the newest entry that adds more than whitespace, unless the draft is blank or suggestions are off. Accepting a word goes on with the same entry, while more than whitespace is left of it.
+
+**Searching**
+- A match contains the query, ignoring case, and the part that's marked is the query.
+- A search finds nothing only if the query is empty, or no entry has it. It reads entries with their scratch edits, and leaves out those that arrived since the prompt left the draft.
+- A changed query shows the newest match. Stepping either way misses no match, and skips only those that equal a newer entry.
+- Canceling a search shows just what was shown before it began.
+
+**Panics**
+- The caret is never inside a character, and no call panics, short of running out of memory. One thing is checked at run time instead: that a line's width in columns fits in an Int.
 
 ## What's only tested
 
-Where the caret moves, what the editing keys erase, that scratch edits are kept, which suggestion is chosen and how much of it is accepted, when the filter is on, and what a search finds. There are examples of each, and long random sessions are compared with a plain model. That the caret is never inside a character is checked at run time, and that no call panics is tested on awkward Unicode.
+- Where in a line the caret lands, that a motion never stops inside a grapheme, and that `down` leaves the caret on an entry's last line.
+- How much the erasing keys erase, in the text or the query, and that `word_right` accepts exactly one word.
+- That a suggestion waits while the caret is away from the end, and that a dismissed one stays away.
+- That a search opens with an empty query, and marks the first match in an entry.
+
+There are examples of these, and long random sessions are compared with a plain model after every step ([tests/model.tests](tests/model.tests)). The sessions have CR LF, wide characters, accents, joined emoji, flags, and letters whose cases differ in size. The model shares only the `unicode` package with the code. Nothing is proved about the demo.
 
 With a million entries, loading took about 0.1 s, a key that scans them all took 10 ms, and a search that finds nothing took 40 ms for each key ([test/large.stet](test/large.stet)). Entries are never dropped, so to limit the history, pass fewer to `Prompt.new`.

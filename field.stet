@@ -154,7 +154,8 @@ fn width(line: Str) -> Int {
   columns
 }
 
-// Unicode gives a tab no width, but the caret has to tell its two sides apart.
+// Unicode gives a tab no width, but the caret has to tell its two sides apart. This is pub so that
+// Prompt.press can name it as its one place that may panic.
 pub fn column_after(column: Int, grapheme: Str) -> Int {
   columns = max(unicode.display_width(grapheme), 1)
   column.checked_add(columns) else panic("no line that fits in memory is this wide")

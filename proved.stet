@@ -1,5 +1,5 @@
-// Laws about several calls, each written as a function that makes those calls. This file is only
-// here for its proofs, and the package's users can't import it.
+// Laws about several calls, each written as a function that makes those calls. This file and its
+// parts are only here for their proofs, and the package's users can't import them.
 
 part laws/keys, laws/scratch_edits, laws/search, laws/suggestions
 
