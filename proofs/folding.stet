@@ -35,8 +35,10 @@ proof fn folding_keeps_count(text: [u8]) {
 
   forms.mapping_matches_utf8(:fold, text)
   each_char_folds_to_one(utf8_chars(text))
-  utf8_chars_size(text)
+
+  // On both sides, char_count is the number of characters that the bytes decode to.
   utf8_chars_size(unicode.folded(text))
+  utf8_chars_size(text)
 }
 
 proof fn each_char_folds_to_one(chars: [Int]) {
