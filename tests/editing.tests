@@ -19,6 +19,18 @@ test "an entry keeps its place when an edit takes away its prefix" {
   expect after(edit prompt, [:down]) == "git|[k]"
 }
 
+test "the arrows come back to an edited entry whose stored text equals the draft" {
+  var prompt = Prompt.new(["ls", "git status"])
+  _ = after(edit prompt, [:insert("git status"), :search, :insert("stat"), :end, :insert(" -s")])
+  expect after(edit prompt, [:up]) == "ls|"
+  expect after(edit prompt, [:down]) == "git status -s|"
+  expect after(edit prompt, [:down]) == "git status|" and prompt.view().mode == :draft
+  expect after(edit prompt, [:up]) == "git status -s|"
+
+  // Without its edit, it's a repeat of the draft again.
+  expect after(edit prompt, [:revert, :down, :up]) == "git status|" and prompt.view().mode == :draft
+}
+
 test "revert drops one entry's edit, and does nothing to the draft" {
   var prompt = Prompt.new(["one", "two"])
   expect after(edit prompt, [:up, :insert("!"), :up, :insert("?"), :revert]) == "one|"
