@@ -33,8 +33,12 @@ pub spec fn Editor.fits(self, entries: [Text]) -> Bool {
     and (if @search is some(search) { @is_true_to(search, entries) } else { true })
 }
 
+// A recalled entry is its text's newest copy, passes its browse's filter, and shows its scratch
+// edit.
 spec fn Editor.is_current(self, recalled: Recalled, entries: [Text]) -> Bool {
   entries.get(recalled.position) == recalled.stored
+    and (every later in recalled.position + 1..entries.size { entries[later] != recalled.stored })
+    and (not recalled.is_filtered or recalled.stored.starts_with(@draft.before_caret()))
     and recalled.field.text == @text_for(recalled.stored)
 }
 

@@ -64,8 +64,7 @@ fn Editor.search_for(self, history: History, typed: Str) -> Search {
 }
 
 fn Editor.search_at(self, history: History, query: Query, position: Size) -> Search {
-  proved require history.entries.get(position) is some(entry)
-    and has_query(@text_for(entry), query.text)
+  proved require @is_stop(history, query, position)
   claim result.query.text == query.text and result.hit?.recalled.position == position
   claim @is_true_to(result, history.entries)
 

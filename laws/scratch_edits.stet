@@ -49,6 +49,22 @@ pub fn leave_an_entry_and_return(edit prompt: Prompt, leaving_key: Key, events: 
   }
 }
 
+// An edit is never stranded. If one arrow takes me from an entry that I edited to another entry,
+// the other arrow brings me back, once the caret is at that end of the text.
+pub fn step_away_and_back(edit prompt: Prompt, goes_up: Bool) {
+  require prompt.view().mode is :edited_entry
+  claim prompt.view().mode is :draft or place(prompt) == place(old prompt)
+  claim if goes_up { prompt.view().mode is :edited_entry }
+
+  left = on_screen(prompt)?.position
+  prompt.press(if goes_up { :up } else { :down })
+  if prompt.view().mode is :draft or on_screen(prompt)?.position == left { return }
+
+  text = prompt.view().text
+  prompt.set_text(text, if goes_up { text.size } else { 0 }) catch _ {}
+  prompt.press(if goes_up { :down } else { :up })
+}
+
 // Sending drops every scratch edit, but closing a search that found nothing drops none.
 pub fn submit_drops_scratch_edits(edit prompt: Prompt) -> Text? {
   claim every entry: Text {
