@@ -10,7 +10,7 @@
 2. Editing an entry that I recalled never changes the stored one.
 3. The up arrow only takes me into the history from the first line.
 4. Entries from other sessions never shift what I'm browsing.
-5. Browsing shows me every entry that matches, newest first, and none of them twice.
+5. Browsing shows me every entry that matches, newest first, and none of them twice. One that's just my draft again counts as shown, unless I edited it.
 6. A suggestion is the rest of a real entry, and it's never sent unless I accept it.
 7. An entry that I edited and left is as I left it when I come back, until I send something.
 8. What a search finds has my query in it, and a search misses no entry that does.

@@ -70,11 +70,12 @@ These hold for every history and every call. The laws are in [proved.stet](prove
 
 **The arrows,** outside a search
 - `up` from any line but the first moves the caret to the line above, in the same text. No key but `up` and `search` leaves the draft.
-- From the first line, `up` goes to the next older entry that passes the filter, and from an entry's last line, `down` goes to the next newer one or to the draft. They miss none, and skip only those that equal a newer entry or the draft.
+- From the first line, `up` goes to the next older entry that passes the filter, and from an entry's last line, `down` goes to the next newer one or to the draft. They miss none, and skip only those that equal a newer entry, or equal the draft and have no scratch edit.
 - A browse from the draft is filtered if the options say so, and one from a search's match isn't.
 
 **Scratch edits**
 - An entry that I leave has the text that I left in it when I next see it, by the arrows or by a search, unless something was sent in between.
+- If one arrow takes me from an entry that I edited to another entry, the other arrow brings me back.
 - An edit changes only the entry that's shown. An entry that hasn't been edited shows its stored text, and so does one after `revert`, and all of them after sending.
 
 **Suggestions**

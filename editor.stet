@@ -222,7 +222,9 @@ fn Editor.recall_newer(edit self, history: History) {
 
 fn Editor.as_edited(self, stored: Str) -> Str { @scratch_edits.get(stored) else stored }
 
-// An entry that equals the draft counts as a repeat, since recalling it would seem to do nothing.
+// An entry that equals the draft counts as a repeat, since recalling it would seem to do nothing,
+// unless it has a scratch edit to show.
 fn Editor.is_offered(self, entry: Str, is_filtered: Bool) -> Bool {
-  entry != @draft.text and (not is_filtered or entry.starts_with(@draft.before_caret()))
+  (entry != @draft.text or @as_edited(entry) != entry)
+    and (not is_filtered or entry.starts_with(@draft.before_caret()))
 }

@@ -172,13 +172,13 @@ spec fn is_filtered(prompt: Prompt) -> Bool {
   on_screen(prompt)?.is_filtered else prompt.editor.options.filters_by_prefix
 }
 
-// Whether the arrows should show this entry: it has the prefix, it isn't the same as the draft, and
-// no newer entry is the same as it.
+// Whether the arrows should show this entry: it has the prefix, it isn't an unedited copy of the
+// draft, and no newer entry is the same as it.
 spec fn is_stop(prompt: Prompt, position: Int) -> Bool {
   entries = browsed(prompt)
   entry = entries.get(position) else return false
   draft = prompt.draft()
   (not is_filtered(prompt) or entry.starts_with(draft.text.bytes[..draft.caret]))
-    and entry != draft.text
+    and not (entry == draft.text and prompt.editor.text_for(entry) == entry)
     and every later in position + 1..entries.size { entries[later] != entry }
 }

@@ -175,7 +175,8 @@ fn Model.arrow(edit self, step: Int) {
   filter = if @options.filters_by_prefix { @draft.before(@draft.caret) } else { Text() }
   prefix = @visit?.prefix else filter
   stops = @snapshot.filter(entry => {
-    entry == @visit?.entry or (entry.starts_with(prefix) and entry != @draft.text())
+    is_draft = entry == @draft.text() and @seen(entry) == @draft.text()
+    entry == @visit?.entry or (entry.starts_with(prefix) and not is_draft)
   })
 
   next = (stops.find_where(entry => entry == @visit?.entry) else -1) - step
