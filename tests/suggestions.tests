@@ -67,6 +67,14 @@ test "text that's set is offered entries that have just arrived" {
   expect after(edit prompt, []) == "he|[llo]"
 }
 
+test "text that's set in a search that found nothing is offered entries that arrived during it" {
+  var prompt = Prompt.new(["hello old"])
+  prompt.press(:search)
+  prompt.receive("hello new")
+  prompt.set_text("he", 2)
+  expect after(edit prompt, []) == "he|[llo new]" and prompt.view().mode == :draft
+}
+
 test "suggestions can be turned off" {
   var prompt = Prompt.new(["hello"], Options { suggests: false })
   expect after(edit prompt, [:insert("he"), :right]) == "he|"
