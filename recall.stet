@@ -75,7 +75,7 @@ BadCaret is Shown {
 pub type Prompt {
   internal readonly history: History,
   // Entries from other sessions wait here, so that the history holds still during a browse.
-  arrivals: List<Text> = [],
+  internal readonly arrivals: List<Text> = [],
   internal readonly editor: Editor,
 }
   claim @editor.fits(@history.entries)

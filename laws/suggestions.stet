@@ -2,15 +2,15 @@
 
 part of proved
 
-// An edit of the draft brings up the ending of the newest entry that adds more than whitespace. One
-// is always offered if there is one, unless the draft is blank or suggestions are off.
+// An edit of the draft, from any mode, brings up the ending of the newest entry that adds more than
+// whitespace. One is always offered if there is one, unless the draft is blank or suggestions are
+// off.
 pub fn choose_a_suggestion(edit prompt: Prompt, event: Event) -> View {
-  require prompt.view().mode is :draft
   proved require not (event is :press(key) and accepts(prompt.view(), key))
   claim if result.mode is :draft
-      and result.text != (old prompt).view().text
+      and result.text != (old prompt).draft().text
       and result.caret == result.text.size {
-    has_best_suggestion(prompt, result)
+    prompt.arrivals.is_empty() and has_best_suggestion(prompt, result)
   }
 
   apply(edit prompt, event)
@@ -32,7 +32,7 @@ pub fn keep_the_rest_of_a_suggestion(edit prompt: Prompt, key: Key) -> View {
   prompt.view()
 }
 
-// After a key or set_text at the draft, the history has all the entries, including any arrivals.
+// Once no arrival is waiting, as after any key at the draft, the history has all the entries.
 spec fn has_best_suggestion(prompt: Prompt, view: View) -> Bool {
   if prompt.editor.options.suggests and not view.text.is_blank() {
     is_newest_ending(prompt.history.entries, view.text, view.suggestion)
