@@ -66,7 +66,7 @@ These hold for every history and every call. The laws are in [proved.stet](prove
 - Coming back from a browse or a search shows the draft's text, caret and suggestion as they were left, whatever keys were pressed, entries were edited or arrivals came in between. Two presses of `cancel` always get back.
 - No key, and no `set_text`, changes the stored entries. `submit` and `receive` only add one at the end.
 - Sending clears the draft only if what was sent begins with all of it.
-- An arrival never changes the view. A browse or a search shows the same thing at each step as it would have with no arrivals during it.
+- An arrival never changes the view. A browse or a search shows the same thing at each step as it would have with no arrivals during it. An edit of the draft can then suggest one.
 
 **The arrows,** outside a search
 - `up` from any line but the first moves the caret to the line above, in the same text. No key but `up` and `search` leaves the draft.

@@ -117,12 +117,8 @@ fn Editor.press_in_field(edit self, history: History, key: Key) {
   }
 }
 
-// A caller may copy its text box here after every key, so what's already shown changes nothing.
-pub fn Editor.set_field(edit self, history: History, take field: Field) {
-  if field.text != @field().text or field.caret != @field().caret {
-    _ = @close_search()
-    @show(history, field)
-  }
+pub fn Editor.is_showing(self, text: Str, caret: Int) -> Bool {
+  @field().text == text and @field().caret == caret
 }
 
 pub fn Editor.submit(edit self) -> Text? {
@@ -140,7 +136,7 @@ pub fn Editor.submit(edit self) -> Text? {
 }
 
 // Every edit and move of the caret ends here.
-fn Editor.show(edit self, history: History, take field: Field) {
+pub fn Editor.show(edit self, history: History, take field: Field) {
   edit recalled = @recalled else {
     if field.text != @draft.text { @suggestion = @suggestion_for(history, field.text) }
     @draft = field

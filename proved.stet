@@ -53,13 +53,16 @@ pub fn cancel_twice(edit prompt: Prompt) {
 }
 
 // Two prompts get the same keys, and only one gets entries from other sessions. They show the same
-// thing at each step of a browse or a search, including the one that ends it.
+// thing at each step of a browse or a search, including the one that ends it. If that step is a
+// set_text that edits the draft, only the new suggestion may differ, since it can be an arrival's.
 pub fn browse_with_and_without_arrivals(start: Prompt, events: [Event]) -> Bool {
   claim result
 
   var quiet = copy start, busy = copy start
   for event in events {
-    invariant identical(busy.editor, quiet.editor) and identical(busy.history, quiet.history)
+    invariant identical(busy.editor, quiet.editor)
+    invariant quiet.view().mode is :draft or identical(busy.history, quiet.history)
+    invariant quiet.draft().text == start.draft().text
 
     if quiet.view().mode is :draft { break }
     match event {
@@ -72,6 +75,10 @@ pub fn browse_with_and_without_arrivals(start: Prompt, events: [Event]) -> Bool 
         busy.set_text(text, caret) catch _ {}
       }
       :receive(entry) => busy.receive(entry)
+    }
+
+    if event is :set_text(_, _) and quiet.draft().text != start.draft().text {
+      return View { ..busy.view(), suggestion: "" } == View { ..quiet.view(), suggestion: "" }
     }
 
     if busy.view() != quiet.view() { return false }

@@ -151,15 +151,15 @@ pub fn Prompt.set_text(edit self, text: Str, caret: Int) fails BadCaret {
   }
 
   claim @entries() == (old self).entries()
-  claim if succeeds and (old self).view().mode is :draft {
-    @history.entries == (old self).entries()
-  }
-
   claim if (old self).view().is_recalled() { @draft() == (old self).draft() }
 
   if not text.is_boundary(caret) { fail BadCaret { caret } }
+
+  // A caller may copy its text box here after every key, so what's already shown changes nothing.
+  if @editor.is_showing(text, caret) { return }
+  _ = @editor.close_search()
   if @editor.is_at_draft() { @admit_arrivals() }
-  @editor.set_field(@history, Field.new(text, caret))
+  @editor.show(@history, Field.new(text, caret))
 }
 
 // Returns the text that's shown, stores it unless it's blank, and drops all scratch edits. The

@@ -43,7 +43,7 @@ fn Editor.press_in_search(edit self, history: History, key: Key) {
 }
 
 // Makes the match the recalled entry. Returns false if there was none.
-fn Editor.close_search(edit self) -> Bool {
+pub fn Editor.close_search(edit self) -> Bool {
   hit = @search.take()?.hit else return false
   @recalled = hit.recalled
   true

@@ -229,9 +229,9 @@ fn Model.press(edit self, key: Key) {
 }
 
 fn Model.set_text(edit self, line: Line) {
-  @refresh()
   if line == @line().at(@line().caret) { return }
   _ = @take_match()
+  @refresh()
   @put(line)
 }
 
