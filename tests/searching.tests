@@ -32,6 +32,12 @@ test "a changed query starts again from the newest entry" {
   expect after(edit prompt, [:delete_word]) == "|" and found(prompt) is none
 }
 
+test "an empty paste leaves a search on the match that it had reached" {
+  var prompt = Prompt.new(["rm a.log", "rm b.log"])
+  expect after(edit prompt, [:search, :insert("rm"), :up, :insert("")]) == "|rm a.log"
+  expect prompt.submit() == "rm a.log"
+}
+
 test "a search ignores case, even where the two cases differ in size" {
   var prompt = Prompt.new(["5\u{212a} Ⱥ GRÜN!"])
   expect after(edit prompt, [:search, :insert("ⱥ grün")]) == "5\u{212a} |Ⱥ GRÜN!"
