@@ -19,7 +19,8 @@ pub proof fn a_search_finds_its_query(prompt: Prompt) {
   }
 }
 
-// Typing and erasing edit the end of the query, and the search then shows the newest match.
+// Typing and erasing edit the end of the query. If it changes, the search shows the newest match,
+// and otherwise it keeps its place.
 pub fn edit_the_query(edit prompt: Prompt, key: Key) {
   require prompt.view().mode is :search(_), key is :insert(_) | :backspace | :delete_word
   spec before = query_of(old prompt)
@@ -31,7 +32,8 @@ pub fn edit_the_query(edit prompt: Prompt, key: Key) {
     before.starts_with(query_of(prompt))
   }
 
-  claim if prompt.view().is_recalled() {
+  claim if query_of(prompt) == before { prompt.view() == (old prompt).view() }
+  claim if query_of(prompt) != before and prompt.view().is_recalled() {
     every newer in place(prompt) + 1..prompt.history.entries.size { not is_match(prompt, newer) }
   }
 
