@@ -86,7 +86,7 @@ These hold for every history and every call. The laws are in [proved.stet](prove
 **Searching**
 - A match contains the query, ignoring case, and the part that's marked is the query.
 - A search finds nothing only if the query is empty, or no entry has it. It reads entries with their scratch edits, and leaves out those that arrived since the prompt left the draft.
-- A changed query shows the newest match. Stepping either way misses no match, and skips only those that equal a newer entry.
+- A changed query shows the newest match, and typing or erasing that changes nothing keeps the match. Stepping either way misses no match, and skips only those that equal a newer entry.
 - Canceling a search shows just what was shown before it began.
 
 **Panics**

@@ -24,9 +24,9 @@ fn Editor.press_in_search(edit self, history: History, key: Key) {
   search = @search else panic("a search is open")
   typed = Field.at_end_of(search.query.text)
   match key {
-    :insert(text) => @search = @search_for(history, typed.inserted(text).text)
-    :backspace => @search = @search_for(history, typed.erased(:left).text)
-    :delete_word => @search = @search_for(history, typed.erased(:word_left).text)
+    :insert(text) => @set_query(history, typed.inserted(text).text)
+    :backspace => @set_query(history, typed.erased(:left).text)
+    :delete_word => @set_query(history, typed.erased(:word_left).text)
     :search | :up => if search.hit is some(hit) {
       older = @older_hit(history, search.query, hit.recalled.position)
       if older is some(position) { @search = @search_at(history, search.query, position) }
@@ -40,6 +40,11 @@ fn Editor.press_in_search(edit self, history: History, key: Key) {
     :delete | :left | :right | :word_left | :word_right | :home | :end | :accept
       | :revert => if @close_search() { @press_in_field(history, key) }
   }
+}
+
+// A key that leaves the query as it was, such as an empty paste, doesn't lose the search's place.
+fn Editor.set_query(edit self, history: History, typed: Str) {
+  if @search?.query.text != typed { @search = @search_for(history, typed) }
 }
 
 // Makes the match the recalled entry. Returns false if there was none.

@@ -198,8 +198,8 @@ fn Model.press(edit self, key: Key) {
   if @query is some(query) {
     match key {
       :insert(_) | :backspace | :delete_word => {
-        @query = line_of(query).after(key).text()
-        @skipped_matches = 0
+        edited = line_of(query).after(key).text()
+        if edited != query { (@query, @skipped_matches) = (edited, 0) }
       }
       :search | :up => if @skipped_matches + 1 < @matches().size { @skipped_matches += 1 }
       :down => if @skipped_matches > 0 { @skipped_matches -= 1 }
