@@ -121,3 +121,9 @@ test "a search shows a recalled entry only once it has found one" {
   prompt.press(:insert("n"))
   expect prompt.view().is_recalled()
 }
+
+test "an entry that's still shown under a search counts as recalled" {
+  var prompt = Prompt.new(["one"])
+  expect after(edit prompt, [:up, :search, :insert(each("", "z"))]) == "one|"
+  expect prompt.view().is_recalled()
+}
