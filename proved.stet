@@ -140,9 +140,7 @@ pub fn keep_the_filter(edit prompt: Prompt, event: Event) {
     is_filtered(prompt) == is_filtered(before)
   }
 
-  claim if prompt.view().mode is :search(_) and prompt.view().is_recalled() {
-    not is_filtered(prompt)
-  }
+  claim if has_match(prompt) { not is_filtered(prompt) }
 
   claim if before.view().mode is :search(_)
       and prompt.view().mode is not :search(_)

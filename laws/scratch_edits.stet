@@ -3,11 +3,12 @@
 
 part of proved
 
-// An entry is shown with its scratch edit, and the mode says whether it has one.
+// An entry is shown with its scratch edit, and the mode says whether it has one. Any text that
+// doesn't count as recalled is the draft's.
 pub proof fn an_entry_is_shown_as_edited(prompt: Prompt) {
   spec view = prompt.view()
 
-  claim if view.is_recalled() { shown_entry(prompt) is not none }
+  claim view.is_recalled() == (shown_entry(prompt) is not none)
   claim if shown_entry(prompt) is some(entry) {
     view.text == prompt.editor.text_for(entry)
       and (view.mode is :search(_)

@@ -33,7 +33,7 @@ pub fn edit_the_query(edit prompt: Prompt, key: Key) {
   }
 
   claim if query_of(prompt) == before { prompt.view() == (old prompt).view() }
-  claim if query_of(prompt) != before and prompt.view().is_recalled() {
+  claim if query_of(prompt) != before and has_match(prompt) {
     every newer in place(prompt) + 1..prompt.history.entries.size { not is_match(prompt, newer) }
   }
 
@@ -42,7 +42,7 @@ pub fn edit_the_query(edit prompt: Prompt, key: Key) {
 
 // Up and search go to the next older match, or stay if there's none.
 pub fn go_to_an_older_match(edit prompt: Prompt, key: Key) {
-  require prompt.view().mode is :search(_), prompt.view().is_recalled(), key is :up | :search
+  require has_match(prompt), key is :up | :search
   spec before = old prompt
 
   claim prompt.view().mode is :search(_) and query_of(prompt) == query_of(before)
@@ -57,7 +57,7 @@ pub fn go_to_an_older_match(edit prompt: Prompt, key: Key) {
 
 // Down goes to the next newer match, or stays if there's none.
 pub fn go_to_a_newer_match(edit prompt: Prompt) {
-  require prompt.view().mode is :search(_), prompt.view().is_recalled()
+  require has_match(prompt)
   spec before = old prompt
 
   claim prompt.view().mode is :search(_) and query_of(prompt) == query_of(before)
@@ -110,10 +110,14 @@ pub fn act_on_the_match(edit direct: Prompt, edit in_steps: Prompt, key: Key) {
   require key is :left | :right | :word_left | :word_right | :home | :end | :delete | :revert
   claim identical(direct, in_steps)
 
-  has_match = direct.view().is_recalled()
+  had_match = has_match(direct)
   direct.press(key)
   in_steps.press(:accept)
-  if has_match { in_steps.press(key) }
+  if had_match { in_steps.press(key) }
+}
+
+fn has_match(prompt: Prompt) -> Bool {
+  prompt.view().mode is :search(status) and status.found is not none
 }
 
 spec fn query_of(prompt: Prompt) -> [u8] {
