@@ -35,7 +35,7 @@ fn main() {
 |-|-|
 | `Prompt.new(past, options)` | Starts with the past entries, oldest first. The options can turn off `filters_by_prefix` and `suggests`. |
 | `press(key)` | Handles a key. |
-| `view()` | Returns the `text`, the `caret` as a byte offset, the `suggestion` and the `mode`. In a search, the mode has the query and the part that was found. |
+| `view()` | Returns the `text`, the `caret` as a byte offset, the `suggestion` and the `mode`. In a search, the mode has the query and the part that was found. `is_recalled()` says whether the text is an entry's, and not the draft's. |
 | `submit()` | Returns the text that's shown, and stores it unless it's blank. In a search that has found nothing, it closes the search and returns none. |
 | `receive(entry)` | Stores an entry from another session. |
 | `set_text(text, caret)` | Replaces what's shown, for a saved draft, a click or a text box that does its own editing. It fails if the caret is outside the text or inside a character. |

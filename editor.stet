@@ -63,7 +63,12 @@ fn Editor.shows_suggestion(self) -> Bool {
 
 fn Editor.mode(self) -> Mode {
   if @search is some(search) {
-    return :search(SearchStatus { query: search.query.text, found: search.hit?.span })
+    began_at_entry = @recalled is not none
+    return :search(SearchStatus {
+      query: search.query.text,
+      found: search.hit?.span,
+      began_at_entry,
+    })
   }
 
   recalled = @recalled else return :draft

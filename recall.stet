@@ -51,14 +51,19 @@ pub data View {
 
 // Whether the text is an entry's, and not the draft's.
 pub fn View.is_recalled(self) -> Bool {
-  @mode is :entry | :edited_entry or (@mode is :search(status) and status.found is not none)
+  match @mode {
+    :draft => false
+    :entry | :edited_entry => true
+    :search(status) => status.found is not none or status.began_at_entry
+  }
 }
 
 // Where the text came from.
 pub type Mode = draft | entry | edited_entry | search(SearchStatus)
 
-// While nothing is found, the view has the text from before the search.
-pub data SearchStatus { query: Text, found: Span? }
+// While nothing is found, the view has the text from before the search, which is an entry's if the
+// search began at one.
+pub data SearchStatus { query: Text, found: Span?, began_at_entry: Bool = false }
 
 // A part of the view's text, in byte offsets.
 pub data Span { start: Size, end: Size }

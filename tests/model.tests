@@ -137,7 +137,7 @@ fn Model.view(self) -> View {
       Span { start: line.before(at).size, end: line.before(at + query.char_count()).size }
     })
 
-    :search(SearchStatus { query, found })
+    :search(SearchStatus { query, found, began_at_entry: @visit is not none })
   } else if @visit is some(visit) {
     if line.text() == visit.entry { :entry } else { :edited_entry }
   } else {

@@ -114,7 +114,7 @@ test "set_text takes the match, unless it changes nothing" {
   expect prompt.view().mode == :edited_entry and after(edit prompt, [:down]) == "draft|"
 }
 
-test "a search shows a recalled entry only once it has found one" {
+test "a search from the draft shows a recalled entry only once it has found one" {
   var prompt = Prompt.new(["one"])
   prompt.press(:search)
   expect not prompt.view().is_recalled()
