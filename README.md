@@ -65,17 +65,18 @@ These hold for every history and every call. The laws are in [proved.stet](prove
 **The draft and the stored entries**
 - Coming back from a browse or a search shows the draft's text, caret and suggestion as they were left, whatever keys were pressed, entries were edited or arrivals came in between. Two presses of `cancel` always get back.
 - No key, and no `set_text`, changes the stored entries. `submit` and `receive` only add one at the end.
+- The text that's shown is the draft's, unless `is_recalled()` says that it's an entry's.
 - Sending clears the draft only if what was sent begins with all of it.
-- An arrival never changes the view. A browse or a search shows the same thing at each step as it would have with no arrivals during it. An edit of the draft can then suggest one.
+- An arrival never changes the view. A browse or a search shows the same thing at each step as it would have with no arrivals during it. If `set_text` ends a search by editing the draft, the new suggestion may come from one of them.
 
 **The arrows,** outside a search
 - `up` from any line but the first moves the caret to the line above, in the same text. No key but `up` and `search` leaves the draft.
-- From the first line, `up` goes to the next older entry that passes the filter, and from an entry's last line, `down` goes to the next newer one or to the draft. They miss none, and skip only those that equal a newer entry, or equal the draft and have no scratch edit.
+- From the first line, `up` goes to the next older entry that passes the filter, and from an entry's last line, `down` goes to the next newer one or to the draft. They only skip an entry that equals a newer one, or that equals the draft and has no scratch edit.
 - A browse from the draft is filtered if the options say so, and one from a search's match isn't.
 
 **Scratch edits**
 - An entry that I leave has the text that I left in it when I next see it, by the arrows or by a search, unless something was sent in between.
-- If one arrow takes me from an entry that I edited to another entry, the other arrow brings me back.
+- If one arrow takes me from an entry that I edited to another entry, the other arrow brings me back, after any lines that it has to cross.
 - An edit changes only the entry that's shown. An entry that hasn't been edited shows its stored text, and so does one after `revert`, and all of them after sending.
 
 **Suggestions**
@@ -94,11 +95,12 @@ These hold for every history and every call. The laws are in [proved.stet](prove
 
 ## What's only tested
 
-- Where in a line the caret lands, that a motion never stops inside a grapheme, and that `down` leaves the caret on an entry's last line.
+- Where in a line the caret lands, that a motion never stops inside a grapheme, that `down` moves a line in the draft, and that it leaves the caret on an entry's last line.
 - How much the erasing keys erase, in the text or the query, and that `word_right` accepts exactly one word.
 - That a suggestion waits while the caret is away from the end, and that a dismissed one stays away.
+- That one `cancel` is enough to get from an entry to the draft, and that the draft keeps the column that its caret was aiming for.
 - That a search opens with an empty query, and marks the first match in an entry.
 
-There are examples of these, and long random sessions are compared with a plain model after every step ([tests/model.tests](tests/model.tests)). The sessions have CR LF, wide characters, accents, joined emoji, flags, and letters whose cases differ in size. The model shares only the `unicode` package with the code. Nothing is proved about the demo.
+There are examples of these, and long random sessions are compared with a plain model after every step ([tests/model.tests](tests/model.tests)). The sessions have CR LF, wide characters, accents, joined emoji, flags, and letters whose cases differ in size. The model shares only the `unicode` package with the code. Nothing is proved about the demo, and it doesn't scroll a text that's taller than the screen.
 
 With a million entries, loading took about 0.1 s, a key that scans them all took 10 ms, and a search that finds nothing took 40 ms for each key ([test/large.stet](test/large.stet)). Entries are never dropped, so to limit the history, pass fewer to `Prompt.new`.
