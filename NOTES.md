@@ -1,35 +1,47 @@
 # Notes
 
 ## Open questions about the spec
-- **What is "the first line" in a box that wraps its text?** Here a line ends at a line break, since the package can't see how text is laid out. So `up` leaves the caret on the last row of an entry that wraps, and takes more presses to go on.
-- **What happens to the draft when a recalled entry is sent?** Here it comes back, unless the text that was sent begins with the whole draft, as when the draft was only typed as a filter. That holds even if it wasn't a filter: with the draft "no", sending "no, thanks" from a search clears it. The alternative is to clear it only after a filtered browse.
-- **Which text is the prefix that filters?** Here it's the draft up to the caret, so a draft of several lines can still filter.
-- **What is a word in Chinese, Japanese or Thai?** Here only whitespace ends one, so `word_right` accepts a whole sentence of them. The alternative is to break words by Unicode's rules, which would also split paths and flags such as `--amend`.
-- **Should a search ignore more than case?** Here "école" doesn't find the same word with a separate accent, "STRASSE" doesn't find "Straße", and "istanbul" doesn't find "İstanbul". The alternative is to normalize and fully fold both sides.
-- **May a suggestion begin inside a grapheme?** Here it may, since Hindi and Thai need that for their vowel signs. But a draft of 👍 can then be drawn with a skin tone that's only suggested, and isn't sent.
+None.
 
 ## Rules that must always hold
-1. When I come back to the bottom, my draft is exactly as I left it.
+1. When I come back to the bottom, my draft is exactly as I left it. Only its suggestion can differ, if that entry was forgotten.
 2. Editing an entry that I recalled never changes the stored one.
 3. The up arrow only takes me into the history from the first line.
 4. Entries from other sessions never shift what I'm browsing.
 5. Browsing shows me every entry that matches, newest first, and none of them twice. One that's just my draft again counts as shown, unless I edited it.
 6. A suggestion is the rest of a real entry, and it's never sent unless I accept it.
-7. An entry that I edited and left is as I left it when I come back, until I send something, even a blank line.
+7. An entry that I edited and left is as I left it when I come back, until it's forgotten or I send something, even privately or a blank line.
 8. What a search finds has my query in it, and a search misses no entry that does.
+9. Once an entry is forgotten, no arrow, search, suggestion, revert or cancel brings it back, and it isn't among the entries to save, unless it's sent or received again.
+10. Forgetting leaves every other entry in its order, with its scratch edit, and leaves my draft's text and caret exactly as they were.
+11. What I send privately is never added to the entries.
 
 ## Other rules
 - Blank entries are dropped, wherever they come from, and zero-width spaces and joiners count as blank. Others are stored exactly, including repeats.
 - A repeated entry is shown at its newest place, and its scratch edit goes with it.
 - `up` leaves the caret at the end of an entry's first line, and `down` at the end of its last, so that the same arrow goes straight on.
-- A line ends at LF or CR LF. The caret moves by graphemes, and keeps its column through short lines, where a wide character counts as two, and a tab or an invisible character as one.
+- A line ends at LF or CR LF, and not where a box wraps it, so `up` leaves the caret on the last row of a first line that wraps.
+- The caret moves by graphemes, and keeps its column through short lines, where a wide character counts as two, and a tab or an invisible character as one.
 - A key that moves the caret never leaves it inside a grapheme. An edit that joins two graphemes may, so that typing goes on in order, and so may `set_text`.
-- Only whitespace ends a word, and a word takes in the whole of its first and last graphemes.
-- The filter and suggestions read the stored text, and tell upper from lower case. A search reads the text with its scratch edit, and ignores case.
+- Only whitespace ends a word, even in Chinese, Japanese or Thai, and a word takes in the whole of its first and last graphemes.
+- The prefix that filters is the draft up to the caret, so a draft of several lines can still filter.
+- The filter and suggestions read the stored text, and tell upper from lower case. A search reads the text with its scratch edit, and ignores only case: it doesn't equate the two forms of é, ß with SS, or İ with i.
 - A search starts again from the newest entry when its query changes, and an empty query finds nothing.
 - A search puts the caret before the grapheme in which its first match begins.
 - While a search has found nothing, the text from before it is shown, and a key that would take the match only closes the search.
 - Browsing on from a search's match isn't filtered.
 - The suggestion comes from the newest entry that adds more than whitespace to the draft. It's shown only with the caret at the end of a draft that isn't blank.
-- A suggestion is chosen when the draft's text is edited, or the last one has been used up. Accepting a word keeps the rest, and one that's dismissed stays away until the text changes.
+- A suggestion may begin inside a grapheme, as Hindi and Thai need for their vowel signs. So 👍 can be drawn with a skin tone that's only suggested, and isn't sent.
+- A suggestion is chosen when the draft's text is edited, or the last one has been used up or forgotten. Accepting a word keeps the rest, and one that's dismissed stays away until the text changes.
 - An entry that arrives during a browse or a search can be recalled once the prompt is back at the draft.
+- When a recalled entry is sent, the draft comes back, unless what was sent begins with all of it. That holds even if it wasn't a filter: with the draft "no", sending "no, thanks" from a search clears it.
+- Sending privately returns the same text as sending, and does the same to the draft, a search and the scratch edits. An older copy of the text stays where it is.
+- Forgetting what's shown takes the recalled entry, edited or not, a search's match, or the entry that the draft's visible suggestion comes from. It does nothing at a draft with no visible suggestion, or in a search that has found nothing, even one that shows an entry.
+- Forgetting a given text matches it exactly. Forgetting all that contain a text tells upper from lower case, and a blank text forgets nothing.
+- Forgetting goes by the stored text, and removes every copy, including any that arrived during a browse, and its scratch edit. The draft and other scratch edits stay, even if they hold that text. A text that's sent or received again is stored afresh.
+- Forgetting reports each text once, newest first by its newest copy. If nothing is forgotten, nothing changes.
+- An entry or a match that isn't forgotten stays on screen, with its caret, and the keys go on from there.
+- If the recalled entry is forgotten, the browse goes to the next older entry that it would show, as `up` does, or else the next newer, as `down` does, or else the draft.
+- If a search's match is forgotten, the search keeps its query, and shows the next older match, or else the next newer, or else has found nothing. If the entry at which it began is forgotten, it counts as having begun at the draft.
+- A suggestion whose entry is forgotten is chosen again at once, even out of sight. At the draft, every entry counts. In a browse or a search, those that arrived since the prompt left the draft don't, even if the forgetting ends the browse. Any other suggestion stays, and a dismissed one stays away.
+- With a million entries, forgetting takes under half a second, however many go.

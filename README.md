@@ -58,6 +58,11 @@ Browsing shows the entries that begin with the draft's text before the caret, so
 
 If your text box wraps lines or edits its own text, call `set_text` after each change, and pass on `up` and `down` only from its top and bottom rows. In a search, pass on every key.
 
+## Limits
+
+- Only whitespace ends a word. So in Chinese, Japanese or Thai, `word_right` accepts a whole sentence, and `delete_word` erases one.
+- A search ignores only case. "école" doesn't find the same word with a separate accent, "STRASSE" doesn't find "Straße", and "istanbul" doesn't find "İstanbul".
+
 ## What's proved
 
 These hold for every history and every call. The laws are in [proved.stet](proved.stet) and [laws/](laws/). They take Stet's `unicode` package as right, including what "ignoring case" means.
