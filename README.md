@@ -37,6 +37,7 @@ fn main() {
 | `press(key)` | Handles a key. |
 | `view()` | Returns the `text`, the `caret` as a byte offset, the `suggestion` and the `mode`. In a search, the mode has the query and the part that was found. `is_recalled()` says whether the text is an entry's, and not the draft's. |
 | `submit()` | Returns the text that's shown, and stores it unless it's blank. In a search that has found nothing, it closes the search and returns none. |
+| `submit_privately()` | Does the same, but stores nothing. An older copy of the text stays where it is. |
 | `receive(entry)` | Stores an entry from another session. |
 | `set_text(text, caret)` | Replaces what's shown, for a saved draft, a click or a text box that does its own editing. It fails if the caret is outside the text or inside a character. |
 | `draft()`, `entries()` | Return the draft, even during a browse, and the stored entries, for you to save. |

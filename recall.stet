@@ -188,10 +188,18 @@ pub fn Prompt.submit(edit self) -> Text? {
   claim @entries()
     == (old self).entries() + if result is some(sent) and not sent.is_blank() { [sent] } else { [] }
 
-  sent = try @editor.submit()
+  sent = try @submit_privately()
   @admit_arrivals()
   if not sent.is_blank() { @history.add(sent) }
   sent
+}
+
+// Does all that `submit` does, but stores nothing. An older copy of the text stays where it is.
+pub fn Prompt.submit_privately(edit self) -> Text? {
+  claim never panics
+  claim @entries() == (old self).entries()
+
+  @editor.submit()
 }
 
 fn Prompt.admit_arrivals(edit self) {

@@ -239,10 +239,10 @@ fn Model.store(edit self, entry: Str) {
   if not entry.is_blank() { @stored.push(entry) }
 }
 
-fn Model.submit(edit self) -> Text? {
+fn Model.submit(edit self, is_private: Bool) -> Text? {
   if @query is not none and not @take_match() { return none }
   sent = @line().text()
-  @store(sent)
+  if not is_private { @store(sent) }
   if sent.starts_with(@draft.text()) { (@draft, @ghost) = (line_of(""), "") }
   (@visit, @edits) = (none, Map())
   sent
@@ -287,7 +287,11 @@ fn compare_session(seed: Int, options: Options, pieces: [Text]) {
   var model = Model { options, stored: past.filter(entry => not entry.is_blank()) }
   for _ in 0..200 {
     match rng.below(20) {
-      0 => expect prompt.submit() == model.submit()
+      0 => {
+        is_private = rng.below(4) == 0
+        sent = if is_private { prompt.submit_privately() } else { prompt.submit() }
+        expect sent == model.submit(is_private)
+      }
       1 | 2 => {
         entry = random_text(edit rng, pieces, 5)
         prompt.receive(entry)
