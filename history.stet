@@ -1,5 +1,7 @@
-// The stored entries, and the steps between them. An entry's position never changes, since the list
-// only grows at its end.
+// The stored entries, and the steps between them. The list grows at its end, so an entry's position
+// only changes when older ones are removed.
+
+import ./pattern { Pattern }
 
 pub type History {
   pub readonly entries: List<Text> = [],
@@ -21,6 +23,20 @@ pub fn History.add(edit self, take text: Text) {
 
   @last_positions[text] = @entries.size
   @entries.push(text)
+}
+
+// Removes the entries that match, and returns them from oldest to newest. The index is renumbered
+// in place, since building it again would take as long as loading.
+pub fn History.remove(edit self, pattern: Pattern) -> List<Text> {
+  var removed = List<Text>(), new_positions = List<Size>()
+  for entry in @entries.take() {
+    new_positions.push(@entries.size)
+    if pattern.matches(entry) { removed.push(entry) } else { @entries.push(entry) }
+  }
+
+  @last_positions.retain((text, _) => not pattern.matches(text))
+  for _, edit position in @last_positions { position = new_positions[position] }
+  removed
 }
 
 // Whether the same text was entered again later. A walk stops only at a text's newest copy.

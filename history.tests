@@ -20,3 +20,16 @@ test "a walk passes the entries that don't match" {
 test "an empty history has nothing to find" {
   expect History.new().find_older(0, _ => true) is none
 }
+
+test "removing takes every copy, and a walk still stops at the newest copies of the rest" {
+  var history = history_of(["x1", "a", "x2", "b", "x1", "a"])
+  expect history.remove(:containing("x")) == ["x1", "x2", "x1"]
+  expect history.entries == ["a", "b", "a"]
+  expect [3, 2, 1].map(end => history.find_older(end, _ => true)) == [2, 1, none]
+}
+
+test "a pattern tells upper from lower case, and a blank part matches nothing" {
+  var history = history_of(["a b", "a\u{200b}b", "ab", "A"])
+  expect history.remove(:containing(each("", " ", "\u{200b}", "B"))) == []
+  expect history.remove(:exactly("a")) == [] and history.remove(:exactly("ab")) == ["ab"]
+}

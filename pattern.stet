@@ -1,0 +1,11 @@
+// Says which entries to forget, by their stored text.
+
+pub type Pattern = exactly(Text) | containing(Text)
+
+// Case matters. A blank text isn't looked for, since nearly every entry would have it.
+pub fn Pattern.matches(self, entry: Str) -> Bool {
+  match self {
+    :exactly(text) => entry == text
+    :containing(part) => entry.contains(part) and not part.is_blank()
+  }
+}
