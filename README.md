@@ -39,6 +39,8 @@ fn main() {
 | `submit()` | Returns the text that's shown, and stores it unless it's blank. In a search that has found nothing, it closes the search and returns none. |
 | `submit_privately()` | Does the same, but stores nothing. An older copy of the text stays where it is. |
 | `receive(entry)` | Stores an entry from another session. |
+| `forget(entry)` | Forgets the entry with exactly this text, as when another session has forgotten it. |
+| `forget_containing(part)` | Forgets every entry that contains this text, such as a leaked token. Case matters, and a blank text forgets nothing. |
 | `set_text(text, caret)` | Replaces what's shown, for a saved draft, a click or a text box that does its own editing. It fails if the caret is outside the text or inside a character. |
 | `draft()`, `entries()` | Return the draft, even during a browse, and the stored entries, for you to save. |
 

@@ -1,10 +1,11 @@
 // Decides what each key does. It's only ever lent the history to read, so no key can change an
 // entry.
 
-part searching
+part forgetting, searching
 
 import ./field { Field, first_word }
 import ./history { History }
+import ./pattern { Pattern }
 import ./query { Query, has_query, marks_query }
 import ./recall { Key, Mode, Options, SearchStatus, Span, View }
 

@@ -39,6 +39,11 @@ pub fn History.remove(edit self, pattern: Pattern) -> List<Text> {
   removed
 }
 
+// Returns the position of this entry's newest copy.
+pub fn History.position_of(self, entry: Str) -> Size {
+  @last_positions.get(entry) else panic("the entry is stored")
+}
+
 // Whether the same text was entered again later. A walk stops only at a text's newest copy.
 pub spec fn History.is_repeated(self, position: Int) -> Bool {
   any later in position + 1..@entries.size { @entries[later] == @entries[position] }
@@ -89,4 +94,11 @@ pub fn History.find_newer(self, start: Size, matches: pure fn(Str) -> Bool) -> S
   }
 
   none
+}
+
+// Returns the next older position whose entry matches and isn't repeated, or else the next newer.
+pub fn History.find_beside(self, from: Size, matches: pure fn(Str) -> Bool) -> Size? {
+  require from <= @entries.size
+
+  @find_older(from, matches) else @find_newer(from, matches)
 }

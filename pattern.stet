@@ -9,3 +9,13 @@ pub fn Pattern.matches(self, entry: Str) -> Bool {
     :containing(part) => entry.contains(part) and not part.is_blank()
   }
 }
+
+// Removes the entries that match, and returns them in their order.
+pub fn Pattern.remove_from(self, edit entries: List<Text>) -> List<Text> {
+  var removed = List<Text>()
+  for entry in entries.take() {
+    if @matches(entry) { removed.push(entry) } else { entries.push(entry) }
+  }
+
+  removed
+}

@@ -9,6 +9,7 @@ must only panic explicitly
 import ./editor { Editor }
 import ./field { Field, column_after }
 import ./history { History }
+import ./pattern { Pattern }
 
 // What a key means. The caller chooses which keys and modifiers stand for each.
 //
@@ -200,6 +201,41 @@ pub fn Prompt.submit_privately(edit self) -> Text? {
   claim @entries() == (old self).entries()
 
   @editor.submit()
+}
+
+// Forgets the entry whose stored text is exactly this, as when another session has forgotten it.
+//
+// Each way to forget removes every copy of an entry, and its scratch edit. It returns the stored
+// texts that it forgot, once each and newest first, for the caller to erase from what it has saved.
+pub fn Prompt.forget(edit self, entry: Str) -> List<Text> { @forget_matching(:exactly(entry)) }
+
+// Forgets every entry whose stored text contains this, in the same case, unless it's blank.
+pub fn Prompt.forget_containing(edit self, part: Str) -> List<Text> {
+  @forget_matching(:containing(part))
+}
+
+fn Prompt.forget_matching(edit self, pattern: Pattern) -> List<Text> {
+  was_at_draft = @editor.is_at_draft()
+  needs_suggestion = @editor.suggests_from(pattern)
+  @editor.step_off(@history, pattern)
+  var removed = @history.remove(pattern)
+  removed.append(pattern.remove_from(edit @arrivals))
+  @editor.renumber(@history)
+
+  // Arrivals only count if there was no browse or search, even one that has just ended.
+  if needs_suggestion {
+    if was_at_draft { @admit_arrivals() }
+    @editor.suggest_again(@history)
+  }
+
+  distinct_newest_first(removed)
+}
+
+// The texts are moved and not copied, since there may be a million.
+fn distinct_newest_first(take entries: List<Text>) -> List<Text> {
+  var texts = Set<Text>()
+  while entries.pop() is some(entry) { texts.put(entry) }
+  texts.into_list()
 }
 
 fn Prompt.admit_arrivals(edit self) {

@@ -1,0 +1,60 @@
+// Keeps the editor's place while entries are forgotten. It steps off them while they're still in
+// the history, where it can see their neighbors, and finds its positions again once they're gone.
+
+part of editor
+
+// Lets go of the entries that match: nothing is left on one, or has its scratch edit or its ending.
+pub fn Editor.step_off(edit self, history: History, pattern: Pattern) {
+  if @search is some(search) and search.hit is some(hit) and pattern.matches(hit.recalled.stored) {
+    @search = @search_beside(history, pattern, search.query, hit.recalled.position)
+  }
+
+  // A search that began at a forgotten entry counts as having begun at the draft.
+  if @recalled is some(recalled) and pattern.matches(recalled.stored) {
+    @recalled = if @search is none { @entry_beside(history, pattern, recalled) } else { none }
+  }
+
+  @scratch_edits.retain((stored, _) => not pattern.matches(stored))
+  if @suggests_from(pattern) { @suggestion = "" }
+}
+
+// Whether the draft's suggestion, in sight or not, comes from an entry that matches.
+pub fn Editor.suggests_from(self, pattern: Pattern) -> Bool {
+  not @suggestion.is_empty() and pattern.matches(@draft.text + @suggestion)
+}
+
+pub fn Editor.suggest_again(edit self, history: History) {
+  @suggestion = @suggestion_for(history, @draft.text)
+}
+
+// Finds the recalled entry and the search's match again, after other entries have been removed.
+pub fn Editor.renumber(edit self, history: History) {
+  if edit @recalled is some(recalled) { recalled.position = history.position_of(recalled.stored) }
+  if edit @search is some(search) and edit search.hit is some(hit) {
+    hit.recalled.position = history.position_of(hit.recalled.stored)
+  }
+}
+
+// Returns where a browse goes from a forgotten entry, with the caret where that arrow leaves it.
+fn Editor.entry_beside(self, history: History, pattern: Pattern, from: Recalled) -> Recalled? {
+  position = try history.find_beside(from.position, entry => {
+    not pattern.matches(entry) and @is_offered(entry, from.is_filtered)
+  })
+
+  stored = history.entries[position]
+  text = @as_edited(stored)
+  is_older = position < from.position
+  field = if is_older { Field.at_end_of_first_line(text) } else { Field.at_end_of(text) }
+  Recalled { position, stored, field, is_filtered: from.is_filtered }
+}
+
+fn Editor.search_beside(
+  self,
+  history: History,
+  pattern: Pattern,
+  query: Query,
+  from: Size,
+) -> Search {
+  found = history.find_beside(from, entry => not pattern.matches(entry) and @is_hit(query, entry))
+  if found is some(position) { @search_at(history, query, position) } else { Search { query } }
+}
