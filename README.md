@@ -39,6 +39,7 @@ fn main() {
 | `submit()` | Returns the text that's shown, and stores it unless it's blank. In a search that has found nothing, it closes the search and returns none. |
 | `submit_privately()` | Does the same, but stores nothing. An older copy of the text stays where it is. |
 | `receive(entry)` | Stores an entry from another session. |
+| `forget_shown()` | Forgets the recalled entry, a search's match, or the entry that the visible suggestion comes from. Bind it to a key. It does nothing at a draft with no visible suggestion, or in a search that has found nothing. |
 | `forget(entry)` | Forgets the entry with exactly this text, as when another session has forgotten it. |
 | `forget_containing(part)` | Forgets every entry that contains this text, such as a leaked token. Case matters, and a blank text forgets nothing. |
 | `set_text(text, caret)` | Replaces what's shown, for a saved draft, a click or a text box that does its own editing. It fails if the caret is outside the text or inside a character. |
@@ -60,6 +61,12 @@ fn main() {
 Browsing shows the entries that begin with the draft's text before the caret, so `home` on the first line and then `up` browses all of them. Scratch edits last until something is sent.
 
 If your text box wraps lines or edits its own text, call `set_text` after each change, and pass on `up` and `down` only from its top and bottom rows. In a search, pass on every key.
+
+## Forgetting
+
+Each of the three calls goes by an entry's stored text, and removes every copy of it and its scratch edit. It returns the texts that it forgot, once each and newest first. Erase those from your saved history, and tell your other sessions. Each call reads the whole history, so if `forget_containing` reports many, have the other sessions make that same call, and not one `forget` for each.
+
+An entry that isn't forgotten stays on screen. From one that is, a browse or a search goes to the next older entry that it would show, or else the next newer. If there's neither, a browse returns to the draft, and a search stays open with nothing found. A suggestion whose entry is forgotten is chosen again. The draft and the scratch edits of other entries are the user's own typing, and stay even if they hold the forgotten text.
 
 ## Limits
 

@@ -3,6 +3,14 @@
 
 part of editor
 
+// Returns the stored text of the recalled entry, a search's match or the visible suggestion's
+// entry. A search that has found nothing has none, even if the entry from before it is still on
+// screen.
+pub fn Editor.entry_in_sight(self) -> Text? {
+  if @search is some(search) { return search.hit?.recalled.stored }
+  if @shows_suggestion() { @draft.text + @suggestion } else { @recalled?.stored }
+}
+
 // Lets go of the entries that match: nothing is left on one, or has its scratch edit or its ending.
 pub fn Editor.step_off(edit self, history: History, pattern: Pattern) {
   if @search is some(search) and search.hit is some(hit) and pattern.matches(hit.recalled.stored) {

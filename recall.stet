@@ -203,10 +203,18 @@ pub fn Prompt.submit_privately(edit self) -> Text? {
   @editor.submit()
 }
 
-// Forgets the entry whose stored text is exactly this, as when another session has forgotten it.
+// Forgets the recalled entry, a search's match, or the entry that the visible suggestion comes
+// from. It does nothing at a draft with no visible suggestion, or in a search that has found
+// nothing.
 //
 // Each way to forget removes every copy of an entry, and its scratch edit. It returns the stored
 // texts that it forgot, once each and newest first, for the caller to erase from what it has saved.
+pub fn Prompt.forget_shown(edit self) -> List<Text> {
+  entry = @editor.entry_in_sight() else return []
+  @forget(entry)
+}
+
+// Forgets the entry whose stored text is exactly this, as when another session has forgotten it.
 pub fn Prompt.forget(edit self, entry: Str) -> List<Text> { @forget_matching(:exactly(entry)) }
 
 // Forgets every entry whose stored text contains this, in the same case, unless it's blank.

@@ -1,6 +1,61 @@
 import recall { Key, Options, Prompt, SearchStatus, Span }
 import ./helpers { after }
 
+test "forgetting what's shown takes every copy, and nothing brings it back" {
+  var prompt = Prompt.new(["ls", "hunter2", "make", "hunter2"])
+  expect after(edit prompt, [:up]) == "hunter2|"
+  expect prompt.forget_shown() == ["hunter2"] and after(edit prompt, []) == "make|"
+  expect prompt.entries() == ["ls", "make"]
+  expect after(edit prompt, [:down]) == "|" and prompt.view().mode == :draft
+  expect after(edit prompt, [:insert("h")]) == "h|"
+  expect after(edit prompt, [:search, :insert("hunter")]) == "h|"
+  expect prompt.view().mode == :search(SearchStatus { query: "hunter", found: none })
+}
+
+test "forgetting what's shown keeps the filter, and an entry that comes again is unedited" {
+  var prompt = Prompt.new(["git add", "ls", "git pull"])
+  expect after(edit prompt, [:insert("git"), :up, :insert(" -r"), :up]) == "git add|"
+  expect prompt.forget_shown() == ["git add"] and after(edit prompt, []) == "git pull -r|"
+  expect prompt.view().mode == :edited_entry
+  expect prompt.forget_shown() == ["git pull"] and after(edit prompt, []) == "git|"
+  expect prompt.view().mode == :draft and prompt.entries() == ["ls"]
+  prompt.receive("git pull")
+  expect after(edit prompt, [:up]) == "git pull|" and prompt.view().mode == :entry
+}
+
+test "at the draft, what's shown is the suggestion's entry, unless it was dismissed" {
+  var prompt = Prompt.new(["ssh prod", "ssh prdo"])
+  expect after(edit prompt, [:insert("ssh")]) == "ssh|[ prdo]"
+  expect prompt.forget_shown() == ["ssh prdo"] and after(edit prompt, []) == "ssh|[ prod]"
+  expect after(edit prompt, [:cancel]) == "ssh|"
+  expect prompt.forget_shown() == [] and prompt.entries() == ["ssh prod"]
+}
+
+test "nothing is shown to forget behind a hidden suggestion or a search that found nothing" {
+  var prompt = Prompt.new(["ssh prod"])
+  _ = after(edit prompt, [:insert("ssh")])
+  _ = after(edit prompt, each([Key.left], [Key.search], [Key.up, :search, :insert("z")]))
+  before = prompt.view()
+  expect prompt.forget_shown() == [] and prompt.entries() == ["ssh prod"]
+  expect prompt.view() == before
+}
+
+test "in a search, what's shown is the match, by its stored text" {
+  var prompt = Prompt.new(["a", "b"])
+  expect after(edit prompt, [:up, :up, :insert("z"), :down, :search, :insert("z")]) == "a|z"
+  expect prompt.forget_shown() == ["a"] and after(edit prompt, []) == "b|"
+}
+
+test "two sessions that browse and forget at the same time each keep their place" {
+  var ann = Prompt.new(["a", "b", "c"]), bo = Prompt.new(["a", "b", "c"])
+  expect after(edit ann, [:up, :up]) == "b|" and after(edit bo, [:up, :insert("!")]) == "c!|"
+  for entry in ann.forget_shown() { expect bo.forget(entry) == ["b"] }
+  expect after(edit ann, []) == "a|" and after(edit bo, []) == "c!|"
+  for entry in bo.forget_shown() { expect ann.forget(entry) == ["c"] }
+  expect after(edit ann, []) == "a|" and after(edit bo, []) == "a|"
+  expect ann.entries() == ["a"] and bo.entries() == ["a"]
+}
+
 test "forgetting a text takes the copy that arrived during a browse, and keeps my place" {
   var prompt = Prompt.new(["a", "b", "c"])
   expect after(edit prompt, [:up, :up]) == "b|"
