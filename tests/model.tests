@@ -174,14 +174,20 @@ fn Model.arrow(edit self, step: Int) {
 
   filter = if @options.filters_by_prefix { @draft.before(@draft.caret) } else { Text() }
   prefix = @visit?.prefix else filter
-  stops = @snapshot.filter(entry => {
+  stops = @stops(prefix)
+  next = (stops.find_where(entry => entry == @visit?.entry) else -1) - step
+  if next < 0 { @visit = none }
+  @land_on(stops.get(next) else return, step, prefix)
+}
+
+fn Model.stops(self, prefix: Text) -> List<Text> {
+  @snapshot.filter(entry => {
     is_draft = entry == @draft.text() and @seen(entry) == @draft.text()
     entry == @visit?.entry or (entry.starts_with(prefix) and not is_draft)
   })
+}
 
-  next = (stops.find_where(entry => entry == @visit?.entry) else -1) - step
-  if next < 0 { @visit = none }
-  entry = stops.get(next) else return
+fn Model.land_on(edit self, entry: Text, step: Int, prefix: Text) {
   line = line_of(@seen(entry))
   @visit = Visit { entry, line: if step < 0 { line.at(line.end(0)) } else { line }, prefix }
 }
@@ -248,6 +254,53 @@ fn Model.submit(edit self, is_private: Bool) -> Text? {
   sent
 }
 
+fn Model.forget(edit self, is_gone: fn(Text) -> Bool) -> List<Text> {
+  @refresh()
+  var gone = List<Text>()
+  for entry in @stored.reversed() {
+    if is_gone(entry) { gone.push_unique(entry) }
+  }
+
+  if @found() is some(found) {
+    matches = @matches()
+    next = nearest_kept(matches, found.entry, gone)
+    @skipped_matches =
+      matches.filter(entry => not gone.has(entry)).find_where(entry => entry == next) else 0
+  }
+
+  if copy @visit is some(visit) and gone.has(visit.entry) {
+    stops = @stops(visit.prefix)
+    @visit = none
+    if @query is none and nearest_kept(stops, visit.entry, gone) is some(entry) {
+      is_older = stops.first_where(stop => stop == entry or stop == visit.entry) == visit.entry
+      @land_on(entry, if is_older { -1 } else { 1 }, visit.prefix)
+    }
+  }
+
+  @stored.retain(entry => not gone.has(entry))
+  @snapshot.retain(entry => not gone.has(entry))
+  for entry in gone { @edits.swap_remove(entry) }
+  if @ghost != "" and gone.has(@draft.text() + @ghost) { @suggest() }
+  gone
+}
+
+// Of entries that are listed newest first, tries this one, then the older ones, and then the newer.
+fn nearest_kept(entries: [Text], from: Text, gone: [Text]) -> Text? {
+  at = entries.find(from) else panic("the entry is listed")
+  (entries[at..] + entries[..at].reversed()).first_where(entry => not gone.has(entry))
+}
+
+fn Model.forget_shown(edit self) -> List<Text> {
+  view = @view()
+  shown: Text? = match view.mode {
+    :search(_) => @found()?.entry
+    :entry | :edited_entry => @visit?.entry
+    :draft => if view.suggestion == "" { none } else { view.text + view.suggestion }
+  }
+
+  @forget(entry => entry == shown)
+}
+
 fn random_text(edit rng: random.Rng, pieces: [Text], max_size: Int) -> Text {
   List.filled_by(rng.below(max_size + 1), _ => pieces[rng.below(pieces.size)]).join("")
 }
@@ -279,14 +332,14 @@ const keys: List<Key> = [
 ]
 
 // A session's texts are made of only a few pieces, so that prefixes, repeats and matches are
-// common.
+// common. Forgetting only begins after 200 steps, since it keeps the history short.
 fn compare_session(seed: Int, options: Options, pieces: [Text]) {
   var rng = random.new(seed)
   past = List.filled_by(rng.below(20), _ => random_text(edit rng, pieces, 5))
   var prompt = Prompt.new(past, options)
   var model = Model { options, stored: past.filter(entry => not entry.is_blank()) }
-  for _ in 0..200 {
-    match rng.below(20) {
+  for step in 0..350 {
+    match rng.below(if step < 200 { 20 } else { 23 }) {
       0 => {
         is_private = rng.below(4) == 0
         sent = if is_private { prompt.submit_privately() } else { prompt.submit() }
@@ -307,6 +360,16 @@ fn compare_session(seed: Int, options: Options, pieces: [Text]) {
         caret = rng.below(line.chars.size + 1)
         prompt.set_text(line.text(), line.before(caret).size)
         model.set_text(line.at(caret))
+      }
+      20 => expect prompt.forget_shown() == model.forget_shown()
+      21 => {
+        text = rng.choice(model.stored) else random_text(edit rng, pieces, 2)
+        expect prompt.forget(text) == model.forget(entry => entry == text)
+      }
+      22 => {
+        part = random_text(edit rng, pieces, 3)
+        expect prompt.forget_containing(part)
+          == model.forget(entry => not part.is_blank() and entry.contains(part))
       }
       choice => {
         key: Key = if choice < 8 {
