@@ -1,0 +1,82 @@
+// Forgets from a million entries, in each state that makes for more work, and prints how long it
+// took. Each should be under half a second. Only the first is held to that here, since the slowest
+// leave too little room for a slow or busy machine.
+
+import recall { Key, Prompt }
+
+const entry_count = 1_000_000
+
+data WrongAnswer { step: Text }
+data TooSlow {}
+
+data Outcome { prompt: Prompt, forgotten: List<Text>, took: Duration }
+
+fn timed(step: Str, start: Prompt, forget: fn(edit Prompt) -> List<Text>) -> Outcome {
+  var prompt = copy start
+  began = Clock.monotonic()
+  forgotten = forget(edit prompt)
+  took = Clock.monotonic() - began
+  Console.print("{step}: {took.micros()} µs")
+  Outcome { prompt, forgotten, took }
+}
+
+fn check(step: Str, start: Prompt, part: Str, count: Int, expected: Str) {
+  outcome = timed(step, start, (edit prompt) => prompt.forget_containing(part))
+  view = outcome.prompt.view()
+  is_right = outcome.forgotten.size == count and view.text + view.suggestion == expected
+  if not is_right { fail WrongAnswer { step } }
+}
+
+// A busy machine can stall any one try, so there are up to five.
+fn check_nearly_half(start: Prompt) {
+  step = "nearly half"
+  for _ in 0..5 {
+    outcome = timed(step, start, (edit prompt) => prompt.forget_containing("9"))
+    is_right = outcome.forgotten.size == 468_559
+      and outcome.forgotten.first() == "echo 999999"
+      and outcome.forgotten.last() == "echo 9"
+      and outcome.prompt.view().text == "echo 888888"
+      and outcome.prompt.entries().size == 531_441
+    if not is_right { fail WrongAnswer { step } }
+    if outcome.took < 500ms { return }
+  }
+
+  fail TooSlow {}
+}
+
+fn check_one_entry(start: Prompt) {
+  shown = timed("what's shown", start, (edit prompt) => prompt.forget_shown()).forgotten
+  oldest = timed("the oldest", start, (edit prompt) => prompt.forget("echo 0")).forgotten
+  if shown != ["echo 999999"] or oldest != ["echo 0"] { fail WrongAnswer { step: "one entry" } }
+}
+
+fn prompt_after(past: [Text], keys: [Key]) -> Prompt {
+  var prompt = Prompt.new(past)
+  for key in keys { prompt.press(key) }
+  prompt
+}
+
+fn main() {
+  past = List.filled_by(entry_count, n => "echo {n}")
+  browsing = prompt_after(past, [:up])
+  check_nearly_half(browsing)
+  check_one_entry(browsing)
+  check("none", browsing, "zebra", 0, "echo 999999")
+  check("all", browsing, "echo", entry_count, "")
+
+  searching = prompt_after(past, [:search, :insert("O 555555")])
+  check("a search's only match", searching, "555555", 1, "")
+
+  var edited = Prompt.new(past)
+  for _ in past {
+    edited.press(:up)
+    edited.press(:insert("!"))
+  }
+
+  check("all, each with a scratch edit", edited, "echo", entry_count, "")
+
+  var waiting = prompt_after(["echo!"], [:insert("e")])
+  for entry in past { waiting.receive(entry) }
+  check("a million arrivals", waiting, "echo", entry_count + 1, "e")
+  check("a suggestion, with a million arrivals to choose from", waiting, "!", 1, "echo 999999")
+}
