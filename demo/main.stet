@@ -18,6 +18,7 @@ const past: List<Text> = [
 const help = """
     Up/Down: browse   Ctrl-R: search   Right: accept   Ctrl-Right: accept a word   Esc: back
     Alt-Enter: new line   Alt-R: revert   Ctrl-O: another session sends a line   Ctrl-C: quit
+    Ctrl-X: forget what's shown   Alt-P: send privately
     """
 
 const faint = Style { dim: true }
@@ -50,6 +51,13 @@ fn meaning(event: tui.Event) -> Key? {
 fn handle(edit prompt: Prompt, event: tui.Event) -> Bool {
   match event {
     :key(:enter, :plain) => if prompt.submit() is some(text) { ui.print("sent: {text}") }
+    // These two don't print the text, which may be a password.
+    :key(:char('p'), :alt) => if prompt.submit_privately() is not none {
+      ui.print("sent privately")
+    }
+    :key(:char('x'), :ctrl) => if not prompt.forget_shown().is_empty() {
+      ui.print("forgot an entry", faint)
+    }
     :key(:char('o'), :ctrl) => {
       entry = "git checkout ticket-{prompt.entries().size}"
       prompt.receive(entry)
