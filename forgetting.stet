@@ -13,6 +13,9 @@ pub fn Editor.entry_in_sight(self) -> Text? {
 
 // Lets go of the entries that match: nothing is left on one, or has its scratch edit or its ending.
 pub fn Editor.step_off(edit self, history: History, pattern: Pattern) {
+  proved require @fits(history.entries)
+  claim @fits_unnumbered(history.entries.filter(entry => not pattern.matches(entry)))
+
   if @search is some(search) and search.hit is some(hit) and pattern.matches(hit.recalled.stored) {
     @search = @search_beside(history, pattern, search.query, hit.recalled.position)
   }
@@ -26,17 +29,41 @@ pub fn Editor.step_off(edit self, history: History, pattern: Pattern) {
   if @suggests_from(pattern) { @suggestion = "" }
 }
 
+// Whether the editor would fit these entries, once its positions had been looked up in them.
+pub spec fn Editor.fits_unnumbered(self, entries: [Text]) -> Bool {
+  (@suggestion == "" or any entry in entries { entry == @draft.text + @suggestion })
+    and (if @recalled is some(recalled) { @is_drawn_from(recalled, entries) } else { true })
+    and (if @search is some(search) { @is_found_in(search, entries) } else { true })
+}
+
+spec fn Editor.is_drawn_from(self, recalled: Recalled, entries: [Text]) -> Bool {
+  entries.has(recalled.stored)
+    and (not recalled.is_filtered or recalled.stored.starts_with(@draft.before_caret()))
+    and recalled.field.text == @text_for(recalled.stored)
+}
+
+spec fn Editor.is_found_in(self, search: Search, entries: [Text]) -> Bool {
+  hit = search.hit else return @is_true_to(search, entries)
+  @is_drawn_from(hit.recalled, entries) and shows_query(hit, search.query)
+}
+
 // Whether the draft's suggestion, in sight or not, comes from an entry that matches.
 pub fn Editor.suggests_from(self, pattern: Pattern) -> Bool {
   not @suggestion.is_empty() and pattern.matches(@draft.text + @suggestion)
 }
 
 pub fn Editor.suggest_again(edit self, history: History) {
+  proved require @fits(history.entries)
+  claim @fits(history.entries)
+
   @suggestion = @suggestion_for(history, @draft.text)
 }
 
 // Finds the recalled entry and the search's match again, after other entries have been removed.
 pub fn Editor.renumber(edit self, history: History) {
+  proved require @fits_unnumbered(history.entries)
+  claim @fits(history.entries)
+
   if edit @recalled is some(recalled) { recalled.position = history.position_of(recalled.stored) }
   if edit @search is some(search) and edit search.hit is some(hit) {
     hit.recalled.position = history.position_of(hit.recalled.stored)
@@ -45,6 +72,11 @@ pub fn Editor.renumber(edit self, history: History) {
 
 // Returns where a browse goes from a forgotten entry, with the caret where that arrow leaves it.
 fn Editor.entry_beside(self, history: History, pattern: Pattern, from: Recalled) -> Recalled? {
+  proved require from.position < history.entries.size
+  claim if result is some(next) {
+    @is_current(next, history.entries) and not pattern.matches(next.stored)
+  }
+
   position = try history.find_beside(from.position, entry => {
     not pattern.matches(entry) and @is_offered(entry, from.is_filtered)
   })
@@ -63,6 +95,26 @@ fn Editor.search_beside(
   query: Query,
   from: Size,
 ) -> Search {
+  proved require from < history.entries.size and pattern.matches(history.entries[from])
+  claim result.query.text == query.text
+  claim if result.hit is some(hit) {
+    @is_true_to(result, history.entries) and not pattern.matches(hit.recalled.stored)
+  } else {
+    every entry in history.entries {
+      pattern.matches(entry) or not has_query(@text_for(entry), query.text)
+    }
+  }
+
   found = history.find_beside(from, entry => not pattern.matches(entry) and @is_hit(query, entry))
+  prove if found is none {
+    every position, entry in history.entries {
+      history.is_repeated(position)
+        or pattern.matches(entry)
+        or not has_query(@text_for(entry), query.text)
+    }
+  }
+
+  proof history.has_a_newest_copy_of_each()
+
   if found is some(position) { @search_at(history, query, position) } else { Search { query } }
 }

@@ -28,25 +28,60 @@ pub fn History.add(edit self, take text: Text) {
 // Removes the entries that match, and returns them from oldest to newest. The index is renumbered
 // in place, since building it again would take as long as loading.
 pub fn History.remove(edit self, pattern: Pattern) -> List<Text> {
+  claim @entries == (old @entries).filter(entry => not pattern.matches(entry))
+  claim result == (old @entries).filter(entry => pattern.matches(entry))
+
   var removed = List<Text>(), new_positions = List<Size>()
-  for entry in @entries.take() {
+  for at, entry in @entries.take() {
+    invariant new_positions.size == at
+    invariant @entries == (old @entries)[..at].filter(text => not pattern.matches(text))
+    invariant removed == (old @entries)[..at].filter(text => pattern.matches(text))
+    invariant every position, moved in new_positions {
+      pattern.matches((old @entries)[position]) or @entries.get(moved) == (old @entries)[position]
+    }
+
+    invariant every position, text in @entries {
+      @last_positions.get(text) is some(last) and (last >= at or position <= new_positions[last])
+    }
+
     new_positions.push(@entries.size)
     if pattern.matches(entry) { removed.push(entry) } else { @entries.push(entry) }
   }
 
   @last_positions.retain((text, _) => not pattern.matches(text))
-  for _, edit position in @last_positions { position = new_positions[position] }
+  renumber(edit @last_positions, new_positions)
   removed
+}
+
+fn renumber(edit positions: Map<Text, Size>, new_positions: [Size]) {
+  proved require every _, position in positions { position < new_positions.size }
+  claim every text, position in old positions { positions.get(text) == new_positions[position] }
+  claim every text, _ in positions { (old positions).has(text) }
+
+  for _, edit position in positions { position = new_positions[position] }
 }
 
 // Returns the position of this entry's newest copy.
 pub fn History.position_of(self, entry: Str) -> Size {
+  proved require @entries.has(entry)
+  claim @entries.get(result) == entry and not @is_repeated(result)
+
   @last_positions.get(entry) else panic("the entry is stored")
 }
 
 // Whether the same text was entered again later. A walk stops only at a text's newest copy.
 pub spec fn History.is_repeated(self, position: Int) -> Bool {
   any later in position + 1..@entries.size { @entries[later] == @entries[position] }
+}
+
+pub proof fn History.has_a_newest_copy_of_each(self) {
+  claim every entry in @entries {
+    any position, text in @entries { text == entry and not @is_repeated(position) }
+  }
+
+  prove every entry in @entries {
+    @last_positions.get(entry) is some(last) and @entries[last] == entry and not @is_repeated(last)
+  }
 }
 
 fn History.is_newest_copy(self, position: Size) -> Bool {

@@ -12,6 +12,9 @@ pub fn Pattern.matches(self, entry: Str) -> Bool {
 
 // Removes the entries that match, and returns them in their order.
 pub fn Pattern.remove_from(self, edit entries: List<Text>) -> List<Text> {
+  claim entries == (old entries).filter(entry => not @matches(entry))
+  claim result == (old entries).filter(entry => @matches(entry))
+
   var removed = List<Text>()
   for entry in entries.take() {
     if @matches(entry) { removed.push(entry) } else { entries.push(entry) }

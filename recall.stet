@@ -210,19 +210,30 @@ pub fn Prompt.submit_privately(edit self) -> Text? {
 // Each way to forget removes every copy of an entry, and its scratch edit. It returns the stored
 // texts that it forgot, once each and newest first, for the caller to erase from what it has saved.
 pub fn Prompt.forget_shown(edit self) -> List<Text> {
+  claim never panics
+
   entry = @editor.entry_in_sight() else return []
   @forget(entry)
 }
 
 // Forgets the entry whose stored text is exactly this, as when another session has forgotten it.
-pub fn Prompt.forget(edit self, entry: Str) -> List<Text> { @forget_matching(:exactly(entry)) }
+pub fn Prompt.forget(edit self, entry: Str) -> List<Text> {
+  claim never panics
+
+  @forget_matching(:exactly(entry))
+}
 
 // Forgets every entry whose stored text contains this, in the same case, unless it's blank.
 pub fn Prompt.forget_containing(edit self, part: Str) -> List<Text> {
+  claim never panics
+
   @forget_matching(:containing(part))
 }
 
 fn Prompt.forget_matching(edit self, pattern: Pattern) -> List<Text> {
+  claim @entries() == (old self).entries().filter(entry => not pattern.matches(entry))
+  claim is_report_of(result, (old self).entries().filter(entry => pattern.matches(entry)))
+
   was_at_draft = @editor.is_at_draft()
   needs_suggestion = @editor.suggests_from(pattern)
   @editor.step_off(@history, pattern)
@@ -239,10 +250,36 @@ fn Prompt.forget_matching(edit self, pattern: Pattern) -> List<Text> {
   distinct_newest_first(removed)
 }
 
+// Whether these are just the entries' texts, once each, in order of their last copies from the end.
+internal spec fn is_report_of(texts: [Text], entries: [Text]) -> Bool {
+  (every text in texts { entries.has(text) })
+    and (every entry in entries { texts.has(entry) })
+    and every at in 1..texts.size {
+      (entries.find_last(texts[at]) else 0) < (entries.find_last(texts[at - 1]) else 0)
+    }
+}
+
 // The texts are moved and not copied, since there may be a million.
 fn distinct_newest_first(take entries: List<Text>) -> List<Text> {
+  claim is_report_of(result, old entries)
+
   var texts = Set<Text>()
-  while entries.pop() is some(entry) { texts.put(entry) }
+  while entries.pop() is some(entry) {
+    spec seen = texts.keys()
+
+    invariant entries.is_prefix_of(old entries)
+    invariant every text in seen {
+      (old entries).find_last(text) is some(last) and last >= entries.size
+    }
+
+    invariant every at in entries.size..(old entries).size { texts.has((old entries)[at]) }
+    invariant every at in 1..seen.size {
+      ((old entries).find_last(seen[at]) else 0) < ((old entries).find_last(seen[at - 1]) else 0)
+    }
+
+    texts.put(entry)
+  }
+
   texts.into_list()
 }
 

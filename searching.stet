@@ -9,13 +9,16 @@ pub data Hit { recalled: Recalled, span: Span }
 // A match has the query in it, and a search is only without one if no entry has.
 spec fn Editor.is_true_to(self, search: Search, entries: [Text]) -> Bool {
   if search.hit is some(hit) {
-    @is_current(hit.recalled, entries)
-      and not hit.recalled.is_filtered
-      and has_query(hit.recalled.field.text, search.query.text)
-      and marks_query(hit.recalled.field.text, hit.span, search.query.text)
+    @is_current(hit.recalled, entries) and shows_query(hit, search.query)
   } else {
     every entry in entries { not has_query(@text_for(entry), search.query.text) }
   }
+}
+
+spec fn shows_query(hit: Hit, query: Query) -> Bool {
+  not hit.recalled.is_filtered
+    and has_query(hit.recalled.field.text, query.text)
+    and marks_query(hit.recalled.field.text, hit.span, query.text)
 }
 
 fn Editor.press_in_search(edit self, history: History, key: Key) {
