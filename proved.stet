@@ -1,12 +1,12 @@
 // Laws about several calls, each written as a function that makes those calls. This file and its
 // parts are only here for their proofs, and the package's users can't import them.
 
-part laws/keys, laws/scratch_edits, laws/search, laws/suggestions
+part laws/forgetting, laws/keys, laws/scratch_edits, laws/search, laws/sending, laws/suggestions
 
 import ./editor { Recalled, adds_to, is_newest_ending }
 import ./field { is_one_line_on }
 import ./query { has_query, marks_query }
-import ./recall { Key, Options, Prompt, View }
+import ./recall { Key, Options, Prompt, View, is_report_of }
 
 pub type Event = press(Key) | receive(Text) | set_text(Text, Int)
 
