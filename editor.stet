@@ -4,7 +4,7 @@
 part forgetting, searching
 
 import ./field { Field, first_word }
-import ./history { History }
+import ./history { History, comes_first }
 import ./pattern { Pattern }
 import ./query { Query, has_query, marks_query }
 import ./recall { Key, Mode, Options, SearchStatus, Span, View }
@@ -14,7 +14,7 @@ pub type Editor {
   draft: Field = Field.at_end_of(""),
   // The draft's suggested ending. It's chosen when the draft's text changes and then kept, so that
   // an arrival can't swap it just before it's accepted.
-  suggestion: Text = "",
+  pub readonly suggestion: Text = "",
   // While this is set, it's shown and edited in place of the draft.
   pub readonly recalled: Recalled? = none,
   // A search lies on top of the draft or the recalled entry, and leaves both as they are.

@@ -105,12 +105,16 @@ fn Editor.search_beside(
     }
   }
 
+  claim every other, entry in history.entries {
+    if @is_stop(history, query, other) and not pattern.matches(entry) {
+      result.hit is some(hit) and comes_first(from, hit.recalled.position, other)
+    }
+  }
+
   found = history.find_beside(from, entry => not pattern.matches(entry) and @is_hit(query, entry))
-  prove if found is none {
-    every position, entry in history.entries {
-      history.is_repeated(position)
-        or pattern.matches(entry)
-        or not has_query(@text_for(entry), query.text)
+  prove every other, entry in history.entries {
+    if @is_stop(history, query, other) and not pattern.matches(entry) {
+      found is some(next) and comes_first(from, next, other)
     }
   }
 

@@ -137,3 +137,9 @@ pub fn History.find_beside(self, from: Size, matches: pure fn(Str) -> Bool) -> S
 
   @find_older(from, matches) else @find_newer(from, matches)
 }
+
+// Whether `next` is reached no later than `other`, when the older positions are tried before the
+// newer ones, and each from the nearest.
+pub spec fn comes_first(from: Int, next: Int, other: Int) -> Bool {
+  if other < from { other <= next < from } else { next <= other }
+}

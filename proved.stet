@@ -5,6 +5,8 @@ part laws/forgetting, laws/keys, laws/scratch_edits, laws/search, laws/sending, 
 
 import ./editor { Recalled, adds_to, is_newest_ending }
 import ./field { is_one_line_on }
+import ./history { comes_first }
+import ./pattern { Pattern }
 import ./query { has_query, marks_query }
 import ./recall { Key, Options, Prompt, View, is_report_of }
 

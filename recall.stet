@@ -230,7 +230,7 @@ pub fn Prompt.forget_containing(edit self, part: Str) -> List<Text> {
   @forget_matching(:containing(part))
 }
 
-fn Prompt.forget_matching(edit self, pattern: Pattern) -> List<Text> {
+internal fn Prompt.forget_matching(edit self, pattern: Pattern) -> List<Text> {
   claim @entries() == (old self).entries().filter(entry => not pattern.matches(entry))
   claim is_report_of(result, (old self).entries().filter(entry => pattern.matches(entry)))
 

@@ -48,3 +48,132 @@ pub fn forget_and_keep_my_typing(edit prompt: Prompt, way: Way) {
 
   _ = forget(edit prompt, way)
 }
+
+// Each way does just what `forget_matching` does with this pattern, so the laws below cover them
+// all.
+pub fn forget_by_pattern(edit direct: Prompt, edit general: Prompt, way: Way) -> Pattern? {
+  proved require identical(direct, general)
+  claim identical(direct, general)
+  claim every stored: Text {
+    goes(old direct, way, stored) == (result is some(pattern) and pattern.matches(stored))
+  }
+
+  pattern: Pattern? = match way {
+    :shown => direct.editor.entry_in_sight().map(entry => Pattern.exactly(entry))
+    :entry(entry) => :exactly(entry)
+    :containing(part) => :containing(part)
+  }
+
+  _ = forget(edit direct, way)
+  _ = general.forget_matching(try pattern)
+  pattern
+}
+
+// What isn't forgotten stays on screen. The editor changes in nothing that the keys go by, apart
+// from positions, and the laws of the keys hold for whatever positions it has.
+pub fn forget_and_keep_my_place(edit prompt: Prompt, pattern: Pattern) -> View {
+  spec before = old prompt
+  spec shown = before.view()
+
+  claim if not loses(pattern, on_screen(before)) {
+    result.text == shown.text
+      and result.caret == shown.caret
+      and shown_entry(prompt) == shown_entry(before)
+  }
+
+  claim if shown.mode is :search(was) {
+    result.mode is :search(status)
+      and status.query == was.query
+      and (loses(pattern, on_screen(before)) or status.found == was.found)
+  } else {
+    result.mode is not :search(_)
+  }
+
+  // This is also the entry at which a search began, to which cancel goes back.
+  claim if not loses(pattern, before.editor.recalled) {
+    identical(prompt.editor.recalled?.field, before.editor.recalled?.field)
+      and prompt.editor.recalled?.stored == before.editor.recalled?.stored
+  } else if shown.mode is :search(_) {
+    prompt.editor.recalled is none
+  } else {
+    true
+  }
+
+  _ = prompt.forget_matching(pattern)
+  prompt.view()
+}
+
+spec fn loses(pattern: Pattern, recalled: Recalled?) -> Bool {
+  recalled is some(entry) and pattern.matches(entry.stored)
+}
+
+// From a forgotten entry, a browse goes to the next older stop that isn't forgotten too, or else
+// the next newer. Only if there's neither does it return to the draft.
+pub fn forget_and_browse_on(edit prompt: Prompt, pattern: Pattern) {
+  require prompt.view().mode is :entry | :edited_entry
+  proved require loses(pattern, on_screen(prompt))
+  spec before = old prompt
+  spec entries = before.history.entries
+
+  claim if on_screen(prompt) is some(now) {
+    not pattern.matches(now.stored) and is_stop(before, before.history.position_of(now.stored))
+  }
+
+  claim every other, entry in entries {
+    if is_stop(before, other) and not pattern.matches(entry) {
+      on_screen(prompt) is some(now)
+        and comes_first(place(before), before.history.position_of(now.stored), other)
+    }
+  }
+
+  _ = prompt.forget_matching(pattern)
+}
+
+// A search does the same, and only finds nothing if no match is left.
+pub fn forget_and_search_on(edit prompt: Prompt, pattern: Pattern) {
+  require has_match(prompt)
+  proved require loses(pattern, on_screen(prompt))
+  spec before = old prompt
+  spec entries = before.history.entries
+
+  claim every other, entry in entries {
+    if is_search_stop(before, other) and not pattern.matches(entry) {
+      prompt.editor.search?.hit is some(hit)
+        and comes_first(place(before), before.history.position_of(hit.recalled.stored), other)
+    }
+  }
+
+  _ = prompt.forget_matching(pattern)
+}
+
+// A suggestion, in sight or not, is chosen again if its entry goes, and otherwise stays as it is,
+// even if that's none. The choice includes arrivals just if the prompt was at the draft.
+pub fn forget_and_suggest(edit prompt: Prompt, pattern: Pattern) {
+  spec before = old prompt
+  spec ending = before.editor.suggestion
+  spec is_lost = ending != "" and pattern.matches(before.draft().text + ending)
+
+  claim if is_lost {
+    has_best_suggestion(prompt, View { ..prompt.draft(), suggestion: prompt.editor.suggestion })
+  } else {
+    prompt.editor.suggestion == ending and prompt.draft() == before.draft()
+  }
+
+  claim if is_lost and before.view().mode is :draft { prompt.arrivals.is_empty() }
+  claim if before.view().mode is not :draft {
+    prompt.history.entries == before.history.entries.filter(entry => not pattern.matches(entry))
+  }
+
+  _ = prompt.forget_matching(pattern)
+}
+
+// Once a text isn't among the entries, no event but its arrival gets it saved, recalled, found or
+// suggested. The text that's shown is always the draft's or that of `shown_entry`.
+pub fn stay_forgotten(edit prompt: Prompt, gone: Text, event: Event) -> View {
+  require not prompt.entries().has(gone), event != :receive(gone)
+  claim not prompt.entries().has(gone) and shown_entry(prompt) != gone
+  claim result.suggestion == "" or result.text + result.suggestion != gone
+
+  apply(edit prompt, event)
+  prompt.view()
+}
