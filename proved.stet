@@ -10,26 +10,44 @@ import ./pattern { Pattern }
 import ./query { has_query, marks_query }
 import ./recall { Key, Options, Prompt, View, is_report_of }
 
-pub type Event = press(Key) | receive(Text) | set_text(Text, Int)
+pub type Event = press(Key) | receive(Text) | set_text(Text, Int) | forget(Pattern)
 
 fn apply(edit prompt: Prompt, event: Event) {
   match event {
     :press(key) => prompt.press(key)
     :receive(entry) => prompt.receive(entry)
     :set_text(text, caret) => prompt.set_text(text, caret) catch _ {}
+    :forget(pattern) => _ = prompt.forget_matching(pattern)
   }
 }
 
-// Whatever happens between leaving the draft and coming back, it's as it was left. This returns
-// true if the opening key left the draft, and the events then came back to it.
+// Whether the event forgets any entry that has this stored text.
+spec fn forgets(event: Event, stored: Text) -> Bool {
+  event is :forget(pattern) and pattern.matches(stored)
+}
+
+// Whatever happens between leaving the draft and coming back, it's as it was left, apart from a
+// suggestion whose entry was forgotten. This returns true if the opening key left the draft, and
+// the events then came back to it.
 pub fn leave_and_come_back(edit prompt: Prompt, opening_key: Key, events: [Event]) -> Bool {
   require prompt.view().mode is :draft
-  claim if result { prompt.view() == (old prompt).view() }
+  spec left = (old prompt).view()
+  spec suggested = left.text + (old prompt).editor.suggestion
+
+  claim if result {
+    prompt.view().text == left.text and prompt.view().caret == left.caret
+  }
+
+  claim if result and events.all(event => not forgets(event, suggested)) { prompt.view() == left }
 
   prompt.press(opening_key)
   if prompt.view().mode is :draft { return false }
   for event in events {
-    invariant prompt.view().mode is not :draft and prompt.draft() == (old prompt).view()
+    invariant prompt.view().mode is not :draft
+    invariant prompt.draft().text == left.text and prompt.draft().caret == left.caret
+    invariant if events.all(each => not forgets(each, suggested)) {
+      prompt.editor.suggestion == (old prompt).editor.suggestion
+    }
 
     match event {
       :press(key) => prompt.press(key)
@@ -38,6 +56,7 @@ pub fn leave_and_come_back(edit prompt: Prompt, opening_key: Key, events: [Event
       :set_text(text, caret) => if prompt.view().is_recalled() {
         prompt.set_text(text, caret) catch _ {}
       }
+      :forget(pattern) => _ = prompt.forget_matching(pattern)
     }
 
     if prompt.view().mode is :draft { return true }
@@ -54,7 +73,7 @@ pub fn cancel_twice(edit prompt: Prompt) {
   prompt.press(:cancel)
 }
 
-// Two prompts get the same keys, and only one gets entries from other sessions. They show the same
+// Two prompts get the same calls, and only one gets entries from other sessions. They show the same
 // thing at each step of a browse or a search, including the one that ends it. If that step is a
 // set_text that edits the draft, only the new suggestion may differ, since it can be an arrival's.
 pub fn browse_with_and_without_arrivals(start: Prompt, events: [Event]) -> Bool {
@@ -75,6 +94,10 @@ pub fn browse_with_and_without_arrivals(start: Prompt, events: [Event]) -> Bool 
       :set_text(text, caret) => {
         quiet.set_text(text, caret) catch _ {}
         busy.set_text(text, caret) catch _ {}
+      }
+      :forget(pattern) => {
+        _ = quiet.forget_matching(pattern)
+        _ = busy.forget_matching(pattern)
       }
       :receive(entry) => busy.receive(entry)
     }

@@ -18,12 +18,14 @@ pub proof fn an_entry_is_shown_as_edited(prompt: Prompt) {
   }
 }
 
-// An event can only change the entry that's shown, and only if it's an edit.
+// An event can only change the entry that's shown, and only if it's an edit, or one that it
+// forgets.
 pub fn keep_scratch_edits(edit prompt: Prompt, event: Event) {
   spec before = old prompt
 
   claim every entry: Text {
     prompt.editor.text_for(entry) == before.editor.text_for(entry)
+      or forgets(event, entry)
       or (is_edit(before, event) and shown_entry(before) == entry and shown_entry(prompt) == entry)
   }
 
@@ -31,10 +33,14 @@ pub fn keep_scratch_edits(edit prompt: Prompt, event: Event) {
 }
 
 // The same, from the user's side: whatever happens after I leave an entry, short of sending
-// something, it has the text that I left in it when I next see it.
+// something or forgetting that entry, it has the text that I left in it when I next see it.
 pub fn leave_an_entry_and_return(edit prompt: Prompt, leaving_key: Key, events: [Event]) {
   require on_screen(prompt) is not none
   proved require not is_edit(prompt, :press(leaving_key))
+  proved require every event in events {
+    on_screen(prompt) is some(shown) and not forgets(event, shown.stored)
+  }
+
   claim if shown_entry(prompt) == shown_entry(old prompt) {
     prompt.view().text == (old prompt).view().text
   }
@@ -88,6 +94,6 @@ spec fn is_edit(prompt: Prompt, event: Event) -> Bool {
   match event {
     :press(:insert(_) | :backspace | :delete_word) => prompt.view().mode is not :search(_)
     :press(:delete | :revert) | :set_text(_, _) => true
-    :press(_) | :receive(_) => false
+    :press(_) | :receive(_) | :forget(_) => false
   }
 }

@@ -72,8 +72,10 @@ pub fn go_to_a_newer_match(edit prompt: Prompt) {
 
 // Whatever happens in a search, canceling it shows just what was shown before it began, and a
 // browse goes on from there. This returns false if one of the events ended the search first.
+// What forgetting does to that place is in `forget_and_keep_my_place`.
 pub fn search_and_cancel(edit prompt: Prompt, events: [Event]) -> Bool {
   require prompt.view().mode is not :search(_)
+  require events.all(event => event is not :forget(_))
   claim if result {
     prompt.view() == (old prompt).view()
       and identical(prompt.editor.recalled, (old prompt).editor.recalled)
