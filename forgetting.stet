@@ -105,20 +105,13 @@ fn Editor.search_beside(
     }
   }
 
-  claim every other, entry in history.entries {
-    if @is_stop(history, query, other) and not pattern.matches(entry) {
-      result.hit is some(hit) and comes_first(from, hit.recalled.position, other)
-    }
+  claim every passed in 0..history.entries.size {
+    (result.hit is some(hit) and comes_first(from, hit.recalled.position, passed))
+      or pattern.matches(history.entries[passed])
+      or not @is_stop(history, query, passed)
   }
 
   found = history.find_beside(from, entry => not pattern.matches(entry) and @is_hit(query, entry))
-  prove every other, entry in history.entries {
-    if @is_stop(history, query, other) and not pattern.matches(entry) {
-      found is some(next) and comes_first(from, next, other)
-    }
-  }
-
   proof history.has_a_newest_copy_of_each()
-
   if found is some(position) { @search_at(history, query, position) } else { Search { query } }
 }

@@ -35,11 +35,11 @@ pub fn History.remove(edit self, pattern: Pattern) -> List<Text> {
   for at, entry in @entries.take() {
     invariant new_positions.size == at
     invariant @entries == (old @entries)[..at].filter(text => not pattern.matches(text))
-    invariant removed == (old @entries)[..at].filter(text => pattern.matches(text))
     invariant every position, moved in new_positions {
       pattern.matches((old @entries)[position]) or @entries.get(moved) == (old @entries)[position]
     }
 
+    // No copy that's been kept is past the new position of its text's last one.
     invariant every position, text in @entries {
       @last_positions.get(text) is some(last) and (last >= at or position <= new_positions[last])
     }
@@ -77,10 +77,6 @@ pub spec fn History.is_repeated(self, position: Int) -> Bool {
 pub proof fn History.has_a_newest_copy_of_each(self) {
   claim every entry in @entries {
     any position, text in @entries { text == entry and not @is_repeated(position) }
-  }
-
-  prove every entry in @entries {
-    @last_positions.get(entry) is some(last) and @entries[last] == entry and not @is_repeated(last)
   }
 }
 
@@ -134,6 +130,12 @@ pub fn History.find_newer(self, start: Size, matches: pure fn(Str) -> Bool) -> S
 // Returns the next older position whose entry matches and isn't repeated, or else the next newer.
 pub fn History.find_beside(self, from: Size, matches: pure fn(Str) -> Bool) -> Size? {
   require from <= @entries.size
+  claim every passed in 0..@entries.size {
+    passed == from
+      or (result is some(found) and comes_first(from, found, passed))
+      or not matches(@entries[passed])
+      or @is_repeated(passed)
+  }
 
   @find_older(from, matches) else @find_newer(from, matches)
 }
