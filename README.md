@@ -1,6 +1,6 @@
 # recall
 
-A browsable history for any prompt, such as a chat box, a console or a search field. It has prefix filtering, reverse search, faint suggestions that are accepted word by word, and scratch edits that leave the draft and the stored entries alone.
+A browsable history for any prompt, such as a chat box, a console or a search field. It has prefix filtering, reverse search, faint suggestions that are accepted word by word, and scratch edits that leave the draft and the stored entries alone. Users can forget an entry, or send something without storing it.
 
 You pass it keys, and draw the text, the caret and the suggestion that it returns. It does no input or output of its own.
 
@@ -58,7 +58,7 @@ fn main() {
 | `cancel` | Goes back to the draft, or from there dismisses the suggestion. | Goes back to where the search began. |
 | `revert` | Drops the entry's scratch edit. | Takes the match, without its scratch edit. |
 
-Browsing shows the entries that begin with the draft's text before the caret, so `home` on the first line and then `up` browses all of them. Scratch edits last until something is sent.
+Browsing shows the entries that begin with the draft's text before the caret, so `home` on the first line and then `up` browses all of them. A scratch edit lasts until something is sent, or its entry is forgotten.
 
 If your text box wraps lines or edits its own text, call `set_text` after each change, and pass on `up` and `down` only from its top and bottom rows. In a search, pass on every key.
 
@@ -78,8 +78,9 @@ An entry that isn't forgotten stays on screen. From one that is, a browse or a s
 These hold for every history and every call. The laws are in [proved.stet](proved.stet) and [laws/](laws/). They take Stet's `unicode` package as right, including what "ignoring case" means.
 
 **The draft and the stored entries**
-- Coming back from a browse or a search shows the draft's text, caret and suggestion as they were left, whatever keys were pressed, entries were edited or arrivals came in between. Two presses of `cancel` always get back.
+- Coming back from a browse or a search shows the draft's text, caret and suggestion as they were left, whatever keys were pressed, entries were edited or arrivals came in between. Forgetting can change only the suggestion, and only by forgetting its entry. Two presses of `cancel` always get back.
 - No key, and no `set_text`, changes the stored entries. `submit` and `receive` only add one at the end.
+- `submit_privately` leaves the entries as they are. It returns what `submit` would, and does the same to the draft, a search and the scratch edits.
 - The text that's shown is the draft's, unless `is_recalled()` says that it's an entry's.
 - Sending clears the draft only if what was sent begins with all of it.
 - An arrival never changes the view. A browse or a search shows the same thing at each step as it would have with no arrivals during it. If `set_text` ends a search by editing the draft, the new suggestion may come from one of them.
@@ -90,7 +91,7 @@ These hold for every history and every call. The laws are in [proved.stet](prove
 - A browse from the draft is filtered if the options say so, and one from a search's match isn't.
 
 **Scratch edits**
-- An entry that I leave has the text that I left in it when I next see it, by the arrows or by a search, unless something was sent in between.
+- An entry that I leave has the text that I left in it when I next see it, by the arrows or by a search, unless something was sent or that entry was forgotten in between.
 - If one arrow takes me from an entry that I edited to another entry, the other arrow brings me back, after any lines that it has to cross.
 - An edit changes only the entry that's shown. An entry that hasn't been edited shows its stored text, and so does one after `revert`, and all of them after sending.
 
@@ -103,7 +104,15 @@ These hold for every history and every call. The laws are in [proved.stet](prove
 - A match contains the query, ignoring case, and the part that's marked is the query.
 - A search finds nothing only if the query is empty, or no entry has it. It reads entries with their scratch edits, and leaves out those that arrived since the prompt left the draft.
 - A changed query shows the newest match, and typing or erasing that changes nothing keeps the match. Stepping either way misses no match, and skips only those that equal a newer entry.
-- Canceling a search shows just what was shown before it began.
+- Canceling a search shows just what was shown before it began, if nothing was forgotten during it.
+
+**Forgetting,** in each of the three ways
+- It removes every copy of just the entries that the call names, including arrivals, and drops their scratch edits. It reports each of their texts once, newest first by its newest copy.
+- The other entries keep their order and their scratch edits, and the draft keeps its text and caret.
+- A forgotten text isn't among the entries, and no key, `set_text` or later forgetting recalls, finds or suggests it, until it's sent or received again. The same text can still be in the draft, or in another entry's scratch edit.
+- An entry or a match that isn't forgotten stays on screen with its caret. A search stays open with its query, and keeps the entry at which it began, or counts as having begun at the draft if that's forgotten.
+- From a forgotten entry or match, it goes to the next older one that the arrows would show, or else the next newer. Only if there's neither does a browse return to the draft, or a search find nothing.
+- A suggestion whose entry is forgotten is chosen again, even out of sight, from all the entries if the prompt was at the draft, and otherwise without the arrivals. Any other suggestion stays, and if there was none, none appears.
 
 **Panics**
 - The caret is never inside a character, and no call panics, short of running out of memory. One thing is checked at run time instead: that a line's width in columns fits in an Int.
@@ -115,7 +124,8 @@ These hold for every history and every call. The laws are in [proved.stet](prove
 - That a suggestion waits while the caret is away from the end, and that a dismissed one stays away.
 - That one `cancel` is enough to get from an entry to the draft, and that the draft keeps the column that its caret was aiming for.
 - That a search opens with an empty query, and marks the first match in an entry.
+- Where the caret lands when forgetting moves to another entry, and how long forgetting takes.
 
 There are examples of these, and long random sessions are compared with a plain model after every step ([tests/model.tests](tests/model.tests)). The sessions have CR LF, wide characters, accents, joined emoji, flags, and letters whose cases differ in size. The model shares only the `unicode` package with the code. Nothing is proved about the demo, and it doesn't scroll a text that's taller than the screen.
 
-With a million entries, loading took about 0.1 s, a key that scans them all took 10 ms, and a search that finds nothing took 40 ms for each key ([test/large.stet](test/large.stet)). Entries are never dropped, so to limit the history, pass fewer to `Prompt.new`.
+With a million entries, loading took about 0.1 s, a key that scans them all took 10 ms, and a search that finds nothing took 40 ms for each key ([test/large.stet](test/large.stet)). Forgetting one of them took about 60 ms, all of them 0.2 s, and all of them with a scratch edit on each 0.3 s ([test/large_forgetting.stet](test/large_forgetting.stet)). Entries are only dropped when they're forgotten, so to limit the history, pass fewer to `Prompt.new`.
