@@ -112,6 +112,18 @@ fn Editor.search_beside(
   }
 
   found = history.find_beside(from, entry => not pattern.matches(entry) and @is_hit(query, entry))
+
+  // The two directions are proved apart, which takes a far shorter search.
+  prove every passed in 0..from {
+    (found is some(next) and passed <= next < from)
+      or pattern.matches(history.entries[passed])
+      or not @is_stop(history, query, passed)
+  }
+
+  prove every passed in from + 1..(found else history.entries.size) {
+    pattern.matches(history.entries[passed]) or not @is_stop(history, query, passed)
+  }
+
   proof history.has_a_newest_copy_of_each()
   if found is some(position) { @search_at(history, query, position) } else { Search { query } }
 }

@@ -130,12 +130,6 @@ pub fn History.find_newer(self, start: Size, matches: pure fn(Str) -> Bool) -> S
 // Returns the next older position whose entry matches and isn't repeated, or else the next newer.
 pub fn History.find_beside(self, from: Size, matches: pure fn(Str) -> Bool) -> Size? {
   require from <= @entries.size
-  claim every passed in 0..@entries.size {
-    passed == from
-      or (result is some(found) and comes_first(from, found, passed))
-      or not matches(@entries[passed])
-      or @is_repeated(passed)
-  }
 
   @find_older(from, matches) else @find_newer(from, matches)
 }
