@@ -128,4 +128,4 @@ These hold for every history and every call. The laws are in [proved.stet](prove
 
 There are examples of these, and long random sessions are compared with a plain model after every step ([tests/model.tests](tests/model.tests)). The sessions have CR LF, wide characters, accents, joined emoji, flags, and letters whose cases differ in size. The model shares only the `unicode` package with the code. Nothing is proved about the demo, and it doesn't scroll a text that's taller than the screen.
 
-With a million entries, loading took about 0.1 s, a key that scans them all took 10 ms, and a search that finds nothing took 40 ms for each key ([test/large.stet](test/large.stet)). Forgetting one of them took about 0.1 s, all of them 0.2 s, and all of them with a scratch edit on each 0.3 s ([test/large_forgetting.stet](test/large_forgetting.stet)). Entries are only dropped when they're forgotten, so to limit the history, pass fewer to `Prompt.new`.
+With a million entries, loading took about 0.1 s, a key that scans them all took 10 ms, and a search that finds nothing took 40 ms for each key ([test/large.stet](test/large.stet)). Forgetting one of them took about 0.1 s, all of them 0.2 s, and all of them with a scratch edit on each 0.3 s ([test/large_forgetting.stet](test/large_forgetting.stet)). If a search's only match is forgotten, looking for another adds the time of one key in that search, which was 0.3 s for a million lines of Russian. Entries are only dropped when they're forgotten, so to limit the history, pass fewer to `Prompt.new`.
