@@ -1,7 +1,8 @@
 # Notes
 
 ## Open questions about the spec
-None.
+- **Should a suggestion vanish as soon as its entry is dropped?** Rule 1 says that it waits with the draft, and rule 6 that it's the rest of a real entry. For now it stays until the draft's text is edited, since a dropped entry is only ruled out "the next time", and an arrival mustn't change what a key is about to accept. So in rule 6, a real entry is one that was stored when the suggestion was chosen.
+- **Should a scratch edit outlast its dropped entry, in case that text arrives again?** Rule 7 doesn't name dropping. For now the edit goes, and the arrival counts as a new entry, since keeping such edits would make memory grow without end.
 
 ## Rules that must always hold
 1. When I come back to the bottom, my draft is exactly as I left it. Only its suggestion can differ, if that entry was forgotten.
@@ -15,9 +16,11 @@ None.
 9. Once an entry is forgotten, no arrow, search, suggestion, revert or cancel brings it back, and it isn't among the entries to save, unless it's sent or received again.
 10. Forgetting leaves every other entry in its order, with its scratch edit, and leaves my draft's text and caret exactly as they were.
 11. What I send privately is never added to the entries.
+12. The entries that I get to save are never more than the limit.
+13. An entry is dropped only to make room, it's always the oldest, and the others keep their order.
 
 ## Other rules
-- Blank entries are dropped, wherever they come from, and zero-width spaces and joiners count as blank. Others are stored exactly, including repeats.
+- Blank entries aren't stored, wherever they come from, and zero-width spaces and joiners count as blank. Others are stored exactly, including repeats.
 - A repeated entry is shown at its newest place, and its scratch edit goes with it.
 - `up` leaves the caret at the end of an entry's first line, and `down` at the end of its last, so that the same arrow goes straight on.
 - A line ends at LF or CR LF, and not where a box wraps it, so `up` leaves the caret on the last row of a first line that wraps.
@@ -44,4 +47,11 @@ None.
 - If the recalled entry is forgotten, the browse goes to the next older entry that it would show, as `up` does, or else the next newer, as `down` does, or else the draft.
 - If a search's match is forgotten, the search keeps its query, and shows the next older match, or else the next newer, or else has found nothing. If the entry at which it began is forgotten, it counts as having begun at the draft.
 - A suggestion whose entry is forgotten is chosen again at once, even out of sight. At the draft, every entry counts. In a browse or a search, those that arrived since the prompt left the draft don't, even if the forgetting ends the browse. Any other suggestion stays, and a dismissed one stays away.
-- With a million entries, forgetting takes under half a second, however many go.
+- With a million entries, forgetting takes under half a second, however many go. That doesn't include looking for a search's next match.
+- The limit is a whole number, 0 or more, that's set when the prompt is made, and by default there's none. It counts each copy of a repeat. Of too many past entries, the newest are kept.
+- Sending or receiving into a full history drops the oldest entry, and only that copy. With a limit of 0 nothing is stored, and sending still returns the text. A blank text or a private one drops nothing.
+- A dropped entry leaves the entries to save at once. A browse or a search that's in progress, and a search that's opened from that browse, still have it until the prompt is back at the draft.
+- A suggestion that's already chosen stays when its entry is dropped, and can be accepted, whole or word by word. No new one comes from a dropped entry, even when forgetting chooses it during a browse.
+- A scratch edit goes once the prompt is at the draft with no copy of its entry stored. So it follows a repeat that takes its entry's place.
+- Forgetting makes room, and brings no dropped entry back. It also takes a dropped entry out of a browse, a search or a suggestion that still has it, but reports only texts that were still stored.
+- A full history doesn't make the prompt feel slower, even with a limit of a million, and memory doesn't keep growing as entries are dropped, even during a browse.
