@@ -84,14 +84,14 @@ fn Editor.field(self) -> read Field {
 }
 
 pub fn Editor.press(edit self, history: History, key: Key) {
-  proved require @fits(history.entries)
-  claim @fits(history.entries)
+  proved require @fits(history.entries())
+  claim @fits(history.entries())
 
   if @search is none { @press_in_field(history, key) } else { @press_in_search(history, key) }
 }
 
 fn Editor.press_in_field(edit self, history: History, key: Key) {
-  proved require @fits(history.entries)
+  proved require @fits(history.entries())
 
   match key {
     :insert(typed) => @show(history, @field().inserted(typed))
@@ -154,16 +154,16 @@ pub fn Editor.show(edit self, history: History, take field: Field) {
 }
 
 fn Editor.suggestion_for(self, history: History, typed: Str) -> Text {
-  claim result == "" or any entry in history.entries { entry == typed + result }
+  claim result == "" or any entry in history.entries() { entry == typed + result }
   claim if @options.suggests and not typed.is_blank() {
-    is_newest_ending(history.entries, typed, result)
+    is_newest_ending(history.entries(), typed, result)
   } else {
     result == ""
   }
 
   if not @options.suggests or typed.is_blank() { return "" }
-  newest = history.find_older(history.entries.size, entry => has_visible_ending(entry, typed))
-  history.entries[newest else return ""][typed.size..]
+  newest = history.find_older(history.size(), entry => has_visible_ending(entry, typed))
+  history.entry_at(newest else return "")[typed.size..]
 }
 
 // Whether this is the ending of the newest entry that adds to what's typed, or is empty if none
@@ -204,12 +204,12 @@ fn Editor.accept_suggestion(edit self, history: History, size: Size) {
 // The caret lands on the line from which the same arrow goes on, so that holding an arrow down
 // doesn't crawl through the lines of each entry.
 fn Editor.recall_older(edit self, history: History) {
-  proved require @fits(history.entries)
+  proved require @fits(history.entries())
 
-  end = @recalled?.position else history.entries.size
+  end = @recalled?.position else history.size()
   is_filtered = @recalled?.is_filtered else @options.filters_by_prefix
   position = history.find_older(end, entry => @is_offered(entry, is_filtered)) else return
-  stored = history.entries[position]
+  stored = history.entry_at(position)
   field = Field.at_end_of_first_line(@as_edited(stored))
   @recalled = Recalled { position, stored, field, is_filtered }
 }
@@ -217,7 +217,7 @@ fn Editor.recall_older(edit self, history: History) {
 fn Editor.recall_newer(edit self, history: History) {
   Recalled { position: start, is_filtered, .. } = @recalled else return
   @recalled = history.find_newer(start, entry => @is_offered(entry, is_filtered)).map(position => {
-    stored = history.entries[position]
+    stored = history.entry_at(position)
     Recalled { position, stored, field: Field.at_end_of(@as_edited(stored)), is_filtered }
   })
 }

@@ -13,8 +13,8 @@ pub fn Editor.entry_in_sight(self) -> Text? {
 
 // Lets go of the entries that match: nothing is left on one, or has its scratch edit or its ending.
 pub fn Editor.step_off(edit self, history: History, pattern: Pattern) {
-  proved require @fits(history.entries)
-  claim @fits_unnumbered(history.entries.filter(entry => not pattern.matches(entry)))
+  proved require @fits(history.entries())
+  claim @fits_unnumbered(history.entries().filter(entry => not pattern.matches(entry)))
 
   if @search is some(search) and search.hit is some(hit) and pattern.matches(hit.recalled.stored) {
     @search = @search_beside(history, pattern, search.query, hit.recalled.position)
@@ -53,16 +53,16 @@ pub fn Editor.suggests_from(self, pattern: Pattern) -> Bool {
 }
 
 pub fn Editor.suggest_again(edit self, history: History) {
-  proved require @fits(history.entries)
-  claim @fits(history.entries)
+  proved require @fits(history.entries())
+  claim @fits(history.entries())
 
   @suggestion = @suggestion_for(history, @draft.text)
 }
 
 // Finds the recalled entry and the search's match again, after other entries have been removed.
 pub fn Editor.renumber(edit self, history: History) {
-  proved require @fits_unnumbered(history.entries)
-  claim @fits(history.entries)
+  proved require @fits_unnumbered(history.entries())
+  claim @fits(history.entries())
 
   if edit @recalled is some(recalled) { recalled.position = history.position_of(recalled.stored) }
   if edit @search is some(search) and edit search.hit is some(hit) {
@@ -72,16 +72,16 @@ pub fn Editor.renumber(edit self, history: History) {
 
 // Returns where a browse goes from a forgotten entry, with the caret where that arrow leaves it.
 fn Editor.entry_beside(self, history: History, pattern: Pattern, from: Recalled) -> Recalled? {
-  proved require from.position < history.entries.size
+  proved require from.position < history.entries().size
   claim if result is some(next) {
-    @is_current(next, history.entries) and not pattern.matches(next.stored)
+    @is_current(next, history.entries()) and not pattern.matches(next.stored)
   }
 
   position = try history.find_beside(from.position, entry => {
     not pattern.matches(entry) and @is_offered(entry, from.is_filtered)
   })
 
-  stored = history.entries[position]
+  stored = history.entry_at(position)
   text = @as_edited(stored)
   is_older = position < from.position
   field = if is_older { Field.at_end_of_first_line(text) } else { Field.at_end_of(text) }
@@ -95,19 +95,19 @@ fn Editor.search_beside(
   query: Query,
   from: Size,
 ) -> Search {
-  proved require from < history.entries.size and pattern.matches(history.entries[from])
+  proved require from < history.entries().size and pattern.matches(history.entries()[from])
   claim result.query.text == query.text
   claim if result.hit is some(hit) {
-    @is_true_to(result, history.entries) and not pattern.matches(hit.recalled.stored)
+    @is_true_to(result, history.entries()) and not pattern.matches(hit.recalled.stored)
   } else {
-    every entry in history.entries {
+    every entry in history.entries() {
       pattern.matches(entry) or not has_query(@text_for(entry), query.text)
     }
   }
 
-  claim every passed in 0..history.entries.size {
+  claim every passed in 0..history.entries().size {
     (result.hit is some(hit) and comes_first(from, hit.recalled.position, passed))
-      or pattern.matches(history.entries[passed])
+      or pattern.matches(history.entries()[passed])
       or not @is_stop(history, query, passed)
   }
 
@@ -116,12 +116,12 @@ fn Editor.search_beside(
   // The two directions are proved apart, which takes a far shorter search.
   prove every passed in 0..from {
     (found is some(next) and passed <= next < from)
-      or pattern.matches(history.entries[passed])
+      or pattern.matches(history.entries()[passed])
       or not @is_stop(history, query, passed)
   }
 
-  prove every passed in from + 1..(found else history.entries.size) {
-    pattern.matches(history.entries[passed]) or not @is_stop(history, query, passed)
+  prove every passed in from + 1..(found else history.entries().size) {
+    pattern.matches(history.entries()[passed]) or not @is_stop(history, query, passed)
   }
 
   proof history.has_a_newest_copy_of_each()

@@ -24,7 +24,7 @@ test "an empty history has nothing to find" {
 test "removing takes every copy, and a walk still stops at the newest copies of the rest" {
   var history = history_of(["x1", "a", "x2", "b", "x1", "a"])
   expect history.remove(:containing("x")) == ["x1", "x2", "x1"]
-  expect history.entries == ["a", "b", "a"]
+  expect history.entries_from(0) == ["a", "b", "a"]
   expect [3, 2, 1].map(end => history.find_older(end, _ => true)) == [2, 1, none]
 }
 
@@ -32,4 +32,16 @@ test "a pattern tells upper from lower case, and a blank part matches nothing" {
   var history = history_of(["a b", "a\u{200b}b", "ab", "A"])
   expect history.remove(:containing(each("", " ", "\u{200b}", "B"))) == []
   expect history.remove(:exactly("a")) == [] and history.remove(:exactly("ab")) == ["ab"]
+}
+
+// The second start makes the serial numbers wrap around.
+test "removing the oldest takes one copy, and the rest are still found" {
+  var history = History { first_serial: each(0, u64.max_value() - 1) }
+  for entry in ["a", "b", "a", "c", "b"] { history.add(entry) }
+  expect history.remove_oldest() is none and history.entries_from(0) == ["b", "a", "c", "b"]
+  expect [4, 3, 2, 1].map(end => history.find_older(end, _ => true)) == [3, 2, 1, none]
+  expect history.remove_oldest() is none and history.remove_oldest() == "a"
+  history.add("a")
+  expect history.remove(:exactly("c")) == ["c"]
+  expect history.position_of("b") == 0 and history.position_of("a") == 1
 }

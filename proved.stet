@@ -195,7 +195,7 @@ fn on_screen(prompt: Prompt) -> Recalled? {
 
 // A browse covers the entries that were there when it left the draft.
 spec fn browsed(prompt: Prompt) -> [Text] {
-  if prompt.view().mode is :draft { prompt.entries() } else { prompt.history.entries }
+  if prompt.view().mode is :draft { prompt.entries() } else { prompt.history.entries() }
 }
 
 spec fn is_filtered(prompt: Prompt) -> Bool {

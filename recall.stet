@@ -84,7 +84,7 @@ pub type Prompt {
   internal readonly arrivals: List<Text> = [],
   internal readonly editor: Editor,
 }
-  claim @editor.fits(@history.entries)
+  claim @editor.fits(@history.entries())
 
 // Starts with an empty draft. The past entries go from oldest to newest, and blank ones are
 // dropped.
@@ -118,12 +118,12 @@ pub fn Prompt.view(self) -> View {
 pub fn Prompt.draft(self) -> View { @editor.draft_view() }
 
 // Returns the stored entries from oldest to newest, including repeats.
-pub fn Prompt.entries(self) -> List<Text> { @history.entries + @arrivals }
+pub fn Prompt.entries(self) -> List<Text> { @history.entries_from(0) + @arrivals }
 
 pub fn Prompt.press(edit self, key: Key) {
   claim never panics except [column_after]
   claim @entries() == (old self).entries()
-  claim if (old self).view().mode is :draft { @history.entries == (old self).entries() }
+  claim if (old self).view().mode is :draft { @history.entries() == (old self).entries() }
 
   // The draft is out of reach during a browse or a search, and the keys that begin and end one
   // don't touch it.
@@ -285,7 +285,7 @@ fn distinct_newest_first(take entries: List<Text>) -> List<Text> {
 
 fn Prompt.admit_arrivals(edit self) {
   proved require @editor.is_at_draft()
-  claim @history.entries == (old self).entries() and @arrivals == []
+  claim @history.entries() == (old self).entries() and @arrivals == []
 
   arrivals = replace(edit @arrivals, [])
   for entry in arrivals { @history.add(entry) }

@@ -22,7 +22,7 @@ spec fn shows_query(hit: Hit, query: Query) -> Bool {
 }
 
 fn Editor.press_in_search(edit self, history: History, key: Key) {
-  proved require @fits(history.entries) and @search is not none
+  proved require @fits(history.entries()) and @search is not none
 
   search = @search else panic("a search is open")
   typed = Field.at_end_of(search.query.text)
@@ -59,24 +59,24 @@ pub fn Editor.close_search(edit self) -> Bool {
 
 // Each new query starts from the newest entry.
 fn Editor.search_for(self, history: History, typed: Str) -> Search {
-  claim result.query.text == typed and @is_true_to(result, history.entries)
+  claim result.query.text == typed and @is_true_to(result, history.entries())
   claim if result.hit is some(hit) {
-    every newer in hit.recalled.position + 1..history.entries.size {
-      not has_query(@text_for(history.entries[newer]), typed)
+    every newer in hit.recalled.position + 1..history.entries().size {
+      not has_query(@text_for(history.entries()[newer]), typed)
     }
   }
 
   query = Query.new(typed)
-  newest = history.find_older(history.entries.size, entry => @is_hit(query, entry))
+  newest = history.find_older(history.size(), entry => @is_hit(query, entry))
   if newest is some(position) { @search_at(history, query, position) } else { Search { query } }
 }
 
 fn Editor.search_at(self, history: History, query: Query, position: Size) -> Search {
   proved require @is_stop(history, query, position)
   claim result.query.text == query.text and result.hit?.recalled.position == position
-  claim @is_true_to(result, history.entries)
+  claim @is_true_to(result, history.entries())
 
-  stored = history.entries[position]
+  stored = history.entry_at(position)
   text = @as_edited(stored)
   span = query.locate(text)
   field = Field.at_grapheme(text, span.start)
@@ -85,7 +85,7 @@ fn Editor.search_at(self, history: History, query: Query, position: Size) -> Sea
 }
 
 fn Editor.older_hit(self, history: History, query: Query, end: Size) -> Size? {
-  require end <= history.entries.size
+  require end <= history.size()
   claim if result is some(found) { found < end and @is_stop(history, query, found) }
   claim every passed in (result else -1) + 1..end { not @is_stop(history, query, passed) }
 
@@ -94,7 +94,7 @@ fn Editor.older_hit(self, history: History, query: Query, end: Size) -> Size? {
 
 fn Editor.newer_hit(self, history: History, query: Query, start: Size) -> Size? {
   claim if result is some(found) { start < found and @is_stop(history, query, found) }
-  claim every passed in start + 1..(result else history.entries.size) {
+  claim every passed in start + 1..(result else history.entries().size) {
     not @is_stop(history, query, passed)
   }
 
@@ -102,7 +102,7 @@ fn Editor.newer_hit(self, history: History, query: Query, start: Size) -> Size? 
 }
 
 spec fn Editor.is_stop(self, history: History, query: Query, position: Int) -> Bool {
-  entry = history.entries.get(position) else return false
+  entry = history.entries().get(position) else return false
   has_query(@text_for(entry), query.text) and not history.is_repeated(position)
 }
 

@@ -113,7 +113,7 @@ pub fn forget_and_browse_on(edit prompt: Prompt, pattern: Pattern) {
   require prompt.view().mode is :entry | :edited_entry
   proved require loses(pattern, on_screen(prompt))
   spec before = old prompt
-  spec entries = before.history.entries
+  spec entries = before.history.entries()
 
   claim if on_screen(prompt) is some(now) {
     not pattern.matches(now.stored) and is_stop(before, before.history.position_of(now.stored))
@@ -134,7 +134,7 @@ pub fn forget_and_search_on(edit prompt: Prompt, pattern: Pattern) {
   require has_match(prompt)
   proved require loses(pattern, on_screen(prompt))
   spec before = old prompt
-  spec entries = before.history.entries
+  spec entries = before.history.entries()
 
   claim every other, entry in entries {
     if is_search_stop(before, other) and not pattern.matches(entry) {
@@ -161,7 +161,7 @@ pub fn forget_and_suggest(edit prompt: Prompt, pattern: Pattern) {
 
   claim if is_lost and before.view().mode is :draft { prompt.arrivals.is_empty() }
   claim if before.view().mode is not :draft {
-    prompt.history.entries == before.history.entries.filter(entry => not pattern.matches(entry))
+    prompt.history.entries() == before.history.entries().filter(entry => not pattern.matches(entry))
   }
 
   _ = prompt.forget_matching(pattern)

@@ -35,7 +35,7 @@ pub fn keep_the_rest_of_a_suggestion(edit prompt: Prompt, key: Key) -> View {
 // Once no arrival is waiting, as after any key at the draft, the history has all the entries.
 spec fn has_best_suggestion(prompt: Prompt, view: View) -> Bool {
   if prompt.editor.options.suggests and not view.text.is_blank() {
-    is_newest_ending(prompt.history.entries, view.text, view.suggestion)
+    is_newest_ending(prompt.history.entries(), view.text, view.suggestion)
   } else {
     view.suggestion == ""
   }
