@@ -175,6 +175,19 @@ pub fn History.find_newer(self, start: Size, matches: pure fn(Str) -> Bool) -> S
   none
 }
 
+// Returns how many of the entries below `end` match, including repeats.
+pub fn History.count_older(self, end: Size, matches: pure fn(Str) -> Bool) -> Size {
+  proved require end <= @size()
+  claim result == @entries()[..end].filter(entry => matches(entry)).size
+
+  var count = 0
+  for position in 0..end {
+    if matches(@queue[position]) { count += 1 }
+  }
+
+  count
+}
+
 // Returns the next older position whose entry matches and isn't repeated, or else the next newer.
 pub fn History.find_beside(self, from: Size, matches: pure fn(Str) -> Bool) -> Size? {
   require from <= @size()

@@ -11,13 +11,13 @@ pub fn Pattern.matches(self, entry: Str) -> Bool {
 }
 
 // Removes the entries that match, and returns them in their order.
-pub fn Pattern.remove_from(self, edit entries: List<Text>) -> List<Text> {
-  claim entries == (old entries).filter(entry => not @matches(entry))
-  claim result == (old entries).filter(entry => @matches(entry))
+pub fn Pattern.remove_from(self, edit entries: Deque<Text>) -> List<Text> {
+  claim entries.items() == (old entries).items().filter(entry => not @matches(entry))
+  claim result == (old entries).items().filter(entry => @matches(entry))
 
   var removed = List<Text>()
-  for entry in entries.take() {
-    if @matches(entry) { removed.push(entry) } else { entries.push(entry) }
+  for entry in replace(edit entries, Deque()) {
+    if @matches(entry) { removed.push(entry) } else { entries.push_back(entry) }
   }
 
   removed

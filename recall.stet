@@ -38,6 +38,17 @@ pub data Options {
   filters_by_prefix: Bool = true,
   // Whether the draft is offered the ending of the newest entry that begins with it.
   suggests: Bool = true,
+  // The most entries to keep, counting each copy of a repeat. The oldest are dropped to make room.
+  max_entries: EntryCount? = none,
+}
+
+pub type EntryCount = Int where it >= 0
+
+fn Options.has_room_for(self, count: Int) -> Bool { count <= (@max_entries else return true) }
+
+// The newest of these entries, as many as the limit allows.
+internal spec fn newest(entries: [Text], options: Options) -> [Text] {
+  entries[max(entries.size - (options.max_entries else entries.size), 0)..]
 }
 
 // What to draw.
@@ -81,22 +92,27 @@ BadCaret is Shown {
 pub type Prompt {
   internal readonly history: History,
   // Entries from other sessions wait here, so that the history holds still during a browse.
-  internal readonly arrivals: List<Text> = [],
+  internal readonly arrivals: Deque<Text> = Deque(),
+  // For the same reason, entries that are dropped to make room wait at the history's start. This is
+  // how many there are.
+  internal readonly dropped: Size = 0,
   internal readonly editor: Editor,
 }
   claim @editor.fits(@history.entries())
+  claim @dropped <= @history.size()
 
-// Starts with an empty draft. The past entries go from oldest to newest, and blank ones are
-// dropped.
+// Starts with an empty draft. The past entries go from oldest to newest. Blank ones are left out,
+// and so are the oldest if there are too many.
 pub fn Prompt.new(past: [Text], options: Options = Options {}) -> Prompt {
   claim never panics
-  claim result.entries() == past.filter(entry => not entry.is_blank())
+  claim result.entries() == newest(past.filter(entry => not entry.is_blank()), options)
   claim result.view() == View { text: "", caret: 0 }
   claim identical(result.editor, Editor.new(options)) and result.editor.options == options
 
   var history = History.new()
   for entry in past {
     if not entry.is_blank() { history.add(entry) }
+    if not options.has_room_for(history.size()) { _ = history.remove_oldest() }
   }
 
   Prompt { history, editor: Editor.new(options) }
@@ -118,7 +134,9 @@ pub fn Prompt.view(self) -> View {
 pub fn Prompt.draft(self) -> View { @editor.draft_view() }
 
 // Returns the stored entries from oldest to newest, including repeats.
-pub fn Prompt.entries(self) -> List<Text> { @history.entries_from(0) + @arrivals }
+pub fn Prompt.entries(self) -> List<Text> {
+  @history.entries_from(@dropped) + @arrivals.into_list()
+}
 
 pub fn Prompt.press(edit self, key: Key) {
   claim never panics except [column_after]
@@ -131,18 +149,32 @@ pub fn Prompt.press(edit self, key: Key) {
     @draft() == (old self).draft()
   }
 
-  if @editor.is_at_draft() { @admit_arrivals() }
+  if @editor.is_at_draft() { @catch_up() }
   @editor.press(@history, key)
 }
 
-// Stores an entry from another session, unless it's blank. The view doesn't change, and a browse
-// that's in progress won't meet the entry.
+// Stores an entry from another session, unless it's blank, and drops the oldest if the history is
+// full. The view doesn't change, and a browse that's in progress notices neither.
 pub fn Prompt.receive(edit self, entry: Str) {
   claim never panics
-  claim @entries() == (old self).entries() + if entry.is_blank() { [] } else { [entry] }
+  claim @entries() == after_storing(old self, entry)
   claim @view() == (old self).view() and @draft() == (old self).draft()
 
-  if not entry.is_blank() { @arrivals.push(entry) }
+  if entry.is_blank() { return }
+
+  // Dropped entries don't pile up at the draft, where the next key would have to remove them all.
+  if @dropped > 0 and @editor.is_at_draft() { @catch_up() }
+
+  is_full = not @editor.options.has_room_for(@history.size() - @dropped + @arrivals.size + 1)
+  @arrivals.push_back(entry)
+  if is_full {
+    if @dropped < @history.size() { @dropped += 1 } else { @arrivals.pop_front() }
+  }
+}
+
+spec fn after_storing(prompt: Prompt, entry: Text) -> [Text] {
+  if entry.is_blank() { return prompt.entries() }
+  newest(prompt.entries() + [entry], prompt.editor.options)
 }
 
 // Replaces the text and the caret that are shown, whether they're the draft's or an entry's. Use it
@@ -164,11 +196,11 @@ pub fn Prompt.set_text(edit self, text: Str, caret: Int) fails BadCaret {
   // A caller may copy its text box here after every key, so what's already shown changes nothing.
   if @editor.is_showing(text, caret) { return }
   _ = @editor.close_search()
-  if @editor.is_at_draft() { @admit_arrivals() }
+  if @editor.is_at_draft() { @catch_up() }
   @editor.show(@history, Field.new(text, caret))
 }
 
-// Returns the text that's shown, stores it unless it's blank, and drops all scratch edits. The
+// Returns the text that's shown, stores it as `receive` would, and drops all scratch edits. The
 // draft is cleared if the text begins with it. Otherwise it wasn't sent, so it comes back.
 //
 // A search that has found nothing is just closed, with none as the result, since its user didn't
@@ -187,11 +219,11 @@ pub fn Prompt.submit(edit self) -> Text? {
   }
 
   claim @entries()
-    == (old self).entries() + if result is some(sent) and not sent.is_blank() { [sent] } else { [] }
+    == if result is some(sent) { after_storing(old self, sent) } else { (old self).entries() }
 
   sent = try @submit_privately()
-  @admit_arrivals()
-  if not sent.is_blank() { @history.add(sent) }
+  @receive(sent)
+  @catch_up()
   sent
 }
 
@@ -237,13 +269,18 @@ internal fn Prompt.forget_matching(edit self, pattern: Pattern) -> List<Text> {
   was_at_draft = @editor.is_at_draft()
   needs_suggestion = @editor.suggests_from(pattern)
   @editor.step_off(@history, pattern)
+
+  // Dropped entries leave the browse too, but they weren't stored, so they aren't reported.
+  dropped_matches = @history.count_older(@dropped, entry => pattern.matches(entry))
   var removed = @history.remove(pattern)
+  removed.remove_range(0, dropped_matches)
+  @dropped -= dropped_matches
   removed.append(pattern.remove_from(edit @arrivals))
   @editor.renumber(@history)
 
   // Arrivals only count if there was no browse or search, even one that has just ended.
   if needs_suggestion {
-    if was_at_draft { @admit_arrivals() }
+    if was_at_draft { @catch_up() }
     @editor.suggest_again(@history)
   }
 
@@ -283,10 +320,11 @@ fn distinct_newest_first(take entries: List<Text>) -> List<Text> {
   texts.into_list()
 }
 
-fn Prompt.admit_arrivals(edit self) {
+// Brings the history up to date with what has arrived and what has been dropped.
+fn Prompt.catch_up(edit self) {
   proved require @editor.is_at_draft()
-  claim @history.entries() == (old self).entries() and @arrivals == []
+  claim @history.entries() == (old self).entries() and @arrivals.is_empty() and @dropped == 0
 
-  arrivals = replace(edit @arrivals, [])
-  for entry in arrivals { @history.add(entry) }
+  for entry in replace(edit @arrivals, Deque()) { @history.add(entry) }
+  for _ in 0..replace(edit @dropped, 0) { _ = @history.remove_oldest() }
 }

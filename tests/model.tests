@@ -243,6 +243,7 @@ fn Model.set_text(edit self, line: Line) {
 
 fn Model.store(edit self, entry: Str) {
   if not entry.is_blank() { @stored.push(entry) }
+  if @options.max_entries is some(limit) and @stored.size > limit { _ = @stored.remove(0) }
 }
 
 fn Model.submit(edit self, is_private: Bool) -> Text? {
@@ -256,10 +257,13 @@ fn Model.submit(edit self, is_private: Bool) -> Text? {
 
 fn Model.forget(edit self, is_gone: fn(Text) -> Bool) -> List<Text> {
   @refresh()
-  var gone = List<Text>()
+  var reported = List<Text>()
   for entry in @stored.reversed() {
-    if is_gone(entry) { gone.push_unique(entry) }
+    if is_gone(entry) { reported.push_unique(entry) }
   }
+
+  // The browse and the suggestion may still have entries that were dropped.
+  gone = reported + @snapshot.filter(entry => is_gone(entry))
 
   if @found() is some(found) {
     matches = @matches()
@@ -279,9 +283,9 @@ fn Model.forget(edit self, is_gone: fn(Text) -> Bool) -> List<Text> {
 
   @stored.retain(entry => not gone.has(entry))
   @snapshot.retain(entry => not gone.has(entry))
-  for entry in gone { @edits.swap_remove(entry) }
-  if @ghost != "" and gone.has(@draft.text() + @ghost) { @suggest() }
-  gone
+  @edits.retain((entry, _) => not is_gone(entry))
+  if @ghost != "" and is_gone(@draft.text() + @ghost) { @suggest() }
+  reported
 }
 
 // Of entries that are listed newest first, tries this one, then the older ones, and then the newer.
@@ -337,7 +341,8 @@ fn compare_session(seed: Int, options: Options, pieces: [Text]) {
   var rng = random.new(seed)
   past = List.filled_by(rng.below(20), _ => random_text(edit rng, pieces, 5))
   var prompt = Prompt.new(past, options)
-  var model = Model { options, stored: past.filter(entry => not entry.is_blank()) }
+  var model = Model { options, stored: [] }
+  for entry in past { model.store(entry) }
   for step in 0..350 {
     match rng.below(if step < 200 { 20 } else { 23 }) {
       0 => {
@@ -389,23 +394,30 @@ fn compare_session(seed: Int, options: Options, pieces: [Text]) {
   }
 }
 
+// Each session is run with no limit, and with the generated one, or else one that's soon reached.
+fn compare_sessions(seed: Int, options: Options, pieces: [Text]) {
+  small = seed.floor_mod(9)
+  compare_session(seed, Options { ..options, max_entries: none }, pieces)
+  compare_session(seed, Options { ..options, max_entries: options.max_entries else small }, pieces)
+}
+
 test "a long session agrees with the model after every step" (seed: Int, options: Options) {
-  compare_session(seed, options, ["a", "a", "a", "b", "b", "A", "é", " ", "\n"])
+  compare_sessions(seed, options, ["a", "a", "a", "b", "b", "A", "é", " ", "\n"])
 }
 
 test "a session agrees on CR LF and wide characters" (seed: Int, options: Options) {
-  compare_session(seed, options, ["a", "日", "日本", "\t", "\u{3000}", "\r\n", "\r", "\n"])
+  compare_sessions(seed, options, ["a", "日", "日本", "\t", "\u{3000}", "\r\n", "\r", "\n"])
 }
 
 // U+0301 joins what comes before it, and U+0600 what comes after. U+200B is blank, but not a space.
 test "a session agrees on accents and invisible characters" (seed: Int, options: Options) {
-  compare_session(seed, options, ["e", "e\u{301}", "\u{301}", "\u{600}", "\u{200b}", " ", "\n"])
+  compare_sessions(seed, options, ["e", "e\u{301}", "\u{301}", "\u{600}", "\u{200b}", " ", "\n"])
 }
 
 test "a session agrees on emoji and flags" (seed: Int, options: Options) {
-  compare_session(seed, options, ["👩\u{200d}🚀", "👩", "\u{200d}", "🇳🇴", "🇳", "a", " ", "\r\n"])
+  compare_sessions(seed, options, ["👩\u{200d}🚀", "👩", "\u{200d}", "🇳🇴", "🇳", "a", " ", "\r\n"])
 }
 
 test "a session agrees on letters whose cases differ in size" (seed: Int, options: Options) {
-  compare_session(seed, options, ["k", "\u{212a}", "Ⱥ", "ⱥ", "ẞ", "ß", "İ", " ", "\n"])
+  compare_sessions(seed, options, ["k", "\u{212a}", "Ⱥ", "ⱥ", "ẞ", "ß", "İ", " ", "\n"])
 }
