@@ -141,6 +141,8 @@ pub fn Editor.submit(edit self) -> Text? {
   sent
 }
 
+pub fn Editor.drop_scratch_edit(edit self, stored: Str) { @scratch_edits.swap_remove(stored) }
+
 // Every edit and move of the caret ends here.
 pub fn Editor.show(edit self, history: History, take field: Field) {
   edit recalled = @recalled else {

@@ -162,7 +162,8 @@ pub fn Prompt.receive(edit self, entry: Str) {
 
   if entry.is_blank() { return }
 
-  // Dropped entries don't pile up at the draft, where the next key would have to remove them all.
+  // At the draft, what was dropped goes first, so that it can't pile up for the next key to remove,
+  // or leave its scratch edit to this entry.
   if @dropped > 0 and @editor.is_at_draft() { @catch_up() }
 
   is_full = not @editor.options.has_room_for(@history.size() - @dropped + @arrivals.size + 1)
@@ -325,6 +326,9 @@ fn Prompt.catch_up(edit self) {
   proved require @editor.is_at_draft()
   claim @history.entries() == (old self).entries() and @arrivals.is_empty() and @dropped == 0
 
+  // Arrivals come first, so that a repeat keeps the scratch edit of the copy whose place it takes.
   for entry in replace(edit @arrivals, Deque()) { @history.add(entry) }
-  for _ in 0..replace(edit @dropped, 0) { _ = @history.remove_oldest() }
+  for _ in 0..replace(edit @dropped, 0) {
+    if @history.remove_oldest() is some(gone) { @editor.drop_scratch_edit(gone) }
+  }
 }

@@ -113,6 +113,32 @@ test "a suggestion outlasts its dropped entry, until the draft is edited or it's
   }
 }
 
+test "a scratch edit goes with its entry's last copy, so the same text is stored afresh" {
+  var prompt = limited(2, ["a", "b"])
+  _ = after(edit prompt, [:up, :up, :insert("!"), :cancel])
+  prompt.receive("c")
+  if each(true, false) { prompt.press(:left) }
+  prompt.receive("a")
+  expect after(edit prompt, [:up]) == "a|"
+}
+
+test "a scratch edit stays with a newer copy, even the one that its entry made room for" {
+  var prompt = limited(3, ["a", "b", "a"])
+  _ = after(edit prompt, [:up, :insert("!"), :up, :insert("?"), :cancel])
+  prompt.receive("c")
+  prompt.receive("b")
+  expect prompt.entries() == ["a", "c", "b"]
+  expect after(edit prompt, [:up]) == "b?|" and after(edit prompt, [:up, :up]) == "a!|"
+}
+
+test "a dropped entry keeps its scratch edit for the rest of the browse" {
+  var prompt = limited(2, ["a", "b"])
+  _ = after(edit prompt, [:up, :up, :insert("!"), :down])
+  prompt.receive("c")
+  prompt.receive("d")
+  expect after(edit prompt, [:up]) == "a!|"
+}
+
 test "two full sessions that browse and send at the same time keep their places, and agree" {
   var ann = limited(2, ["a", "b"]), bo = limited(2, ["a", "b"])
   expect after(edit ann, [:up]) == "b|" and after(edit bo, [:up, :insert("2")]) == "b2|"

@@ -96,7 +96,7 @@ data Visit { entry: Text, line: Line, prefix: Text }
 data Model {
   options: Options,
   stored: List<Text>,
-  // The different entries as of the last key at the draft, newest first.
+  // The different entries as of the last step at the draft, newest first.
   snapshot: List<Text> = [],
   draft: Line = line_of(""),
   ghost: Text = "",
@@ -112,6 +112,7 @@ fn Model.refresh(edit self) {
   if not @is_home() { return }
   @snapshot = []
   for entry in @stored.reversed() { @snapshot.push_unique(entry) }
+  @edits.retain((entry, _) => @stored.has(entry))
 }
 
 fn Model.seen(self, entry: Str) -> Text { @edits.get(entry) else entry }
@@ -388,6 +389,7 @@ fn compare_session(seed: Int, options: Options, pieces: [Text]) {
       }
     }
 
+    model.refresh()
     expect prompt.view() == model.view()
     expect prompt.draft() == model.draft_view()
     expect prompt.entries() == model.stored
