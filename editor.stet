@@ -155,17 +155,24 @@ pub fn Editor.show(edit self, history: History, take field: Field) {
   recalled.field = field
 }
 
-fn Editor.suggestion_for(self, history: History, typed: Str) -> Text {
-  claim result == "" or any entry in history.entries() { entry == typed + result }
+fn Editor.suggestion_for(self, history: History, typed: Str, dropped: Size = 0) -> Text {
+  proved require dropped <= history.size()
+  spec stored = history.entries()[dropped..]
+
+  claim result == "" or any entry in stored { entry == typed + result }
   claim if @options.suggests and not typed.is_blank() {
-    is_newest_ending(history.entries(), typed, result)
+    is_newest_ending(stored, typed, result)
   } else {
     result == ""
   }
 
   if not @options.suggests or typed.is_blank() { return "" }
   newest = history.find_older(history.size(), entry => has_visible_ending(entry, typed))
-  history.entry_at(newest else return "")[typed.size..]
+  if newest is some(position) and position >= dropped {
+    history.entry_at(position)[typed.size..]
+  } else {
+    ""
+  }
 }
 
 // Whether this is the ending of the newest entry that adds to what's typed, or is empty if none

@@ -52,11 +52,12 @@ pub fn Editor.suggests_from(self, pattern: Pattern) -> Bool {
   not @suggestion.is_empty() and pattern.matches(@draft.text + @suggestion)
 }
 
-pub fn Editor.suggest_again(edit self, history: History) {
-  proved require @fits(history.entries())
+// The first `dropped` entries are only there for a browse, and aren't to be suggested.
+pub fn Editor.suggest_again(edit self, history: History, dropped: Size) {
+  proved require @fits(history.entries()) and dropped <= history.size()
   claim @fits(history.entries())
 
-  @suggestion = @suggestion_for(history, @draft.text)
+  @suggestion = @suggestion_for(history, @draft.text, dropped)
 }
 
 // Finds the recalled entry and the search's match again, after other entries have been removed.

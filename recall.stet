@@ -282,7 +282,7 @@ internal fn Prompt.forget_matching(edit self, pattern: Pattern) -> List<Text> {
   // Arrivals only count if there was no browse or search, even one that has just ended.
   if needs_suggestion {
     if was_at_draft { @catch_up() }
-    @editor.suggest_again(@history)
+    @editor.suggest_again(@history, @dropped)
   }
 
   distinct_newest_first(removed)

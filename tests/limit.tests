@@ -113,6 +113,15 @@ test "a suggestion outlasts its dropped entry, until the draft is edited or it's
   }
 }
 
+test "a suggestion that forgetting chooses again never comes from a dropped entry" {
+  var prompt = limited(4, ["git log", "git diff", "git push", "ls"])
+  expect after(edit prompt, [:insert("git")]) == "git|[ push]"
+  if each(true, false) { prompt.press(:up) }
+  prompt.receive("pwd")
+  expect prompt.forget("git push") == ["git push"] and prompt.draft().suggestion == " diff"
+  expect prompt.forget("git diff") == ["git diff"] and prompt.draft().suggestion == ""
+}
+
 test "a scratch edit goes with its entry's last copy, so the same text is stored afresh" {
   var prompt = limited(2, ["a", "b"])
   _ = after(edit prompt, [:up, :up, :insert("!"), :cancel])

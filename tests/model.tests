@@ -98,6 +98,8 @@ data Model {
   stored: List<Text>,
   // The different entries as of the last step at the draft, newest first.
   snapshot: List<Text> = [],
+  // What has been sent or received since then, and not forgotten.
+  arrived: List<Text> = [],
   draft: Line = line_of(""),
   ghost: Text = "",
   edits: Map<Text, Text> = Map(),
@@ -110,7 +112,7 @@ fn Model.is_home(self) -> Bool { @visit is none and @query is none }
 
 fn Model.refresh(edit self) {
   if not @is_home() { return }
-  @snapshot = []
+  (@snapshot, @arrived) = ([], [])
   for entry in @stored.reversed() { @snapshot.push_unique(entry) }
   @edits.retain((entry, _) => @stored.has(entry))
 }
@@ -153,8 +155,9 @@ fn Model.draft_view(self) -> View { Model { ..self, visit: none, query: none }.v
 
 fn Model.suggest(edit self) {
   typed = @draft.text()
+  older = @stored[..max(@stored.size - @arrived.size, 0)].reversed()
   endings =
-    @snapshot.filter(entry => entry.starts_with(typed)).map(entry => Text() + entry[typed.size..])
+    older.filter(entry => entry.starts_with(typed)).map(entry => Text() + entry[typed.size..])
   ghost = endings.first_where(ending => not ending.is_blank()) else Text()
   @ghost = if @options.suggests and not typed.is_blank() { ghost } else { Text() }
 }
@@ -243,7 +246,9 @@ fn Model.set_text(edit self, line: Line) {
 }
 
 fn Model.store(edit self, entry: Str) {
-  if not entry.is_blank() { @stored.push(entry) }
+  if entry.is_blank() { return }
+  @stored.push(entry)
+  @arrived.push(entry)
   if @options.max_entries is some(limit) and @stored.size > limit { _ = @stored.remove(0) }
 }
 
@@ -284,6 +289,7 @@ fn Model.forget(edit self, is_gone: fn(Text) -> Bool) -> List<Text> {
 
   @stored.retain(entry => not gone.has(entry))
   @snapshot.retain(entry => not gone.has(entry))
+  @arrived.retain(entry => not is_gone(entry))
   @edits.retain((entry, _) => not is_gone(entry))
   if @ghost != "" and is_gone(@draft.text() + @ghost) { @suggest() }
   reported
