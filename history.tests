@@ -43,5 +43,6 @@ test "removing the oldest takes one copy, and the rest are still found" {
   expect history.remove_oldest() is none and history.remove_oldest() == "a"
   history.add("a")
   expect history.remove(:exactly("c")) == ["c"]
-  expect history.position_of("b") == 0 and history.position_of("a") == 1
+  expect history.entries_from(0).map(entry => (entry, history.position_of(entry)))
+    == [("b", 0), ("a", 1)]
 }
