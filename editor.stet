@@ -141,6 +141,19 @@ pub fn Editor.submit(edit self) -> Text? {
   sent
 }
 
+// Returns those of the history's first `count` entries that have a scratch edit.
+pub fn Editor.edited_among_oldest(self, history: History, count: Size) -> List<Text> {
+  proved require count <= history.size()
+
+  var edited = List<Text>()
+  for position in 0..count {
+    entry = history.entry_at(position)
+    if @scratch_edits.has(entry) { edited.push(entry) }
+  }
+
+  edited
+}
+
 pub fn Editor.drop_scratch_edit(edit self, stored: Str) { @scratch_edits.swap_remove(stored) }
 
 // Every edit and move of the caret ends here.

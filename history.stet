@@ -31,6 +31,12 @@ pub fn History.entry_at(self, position: Size) -> read Text {
   @queue[position]
 }
 
+pub fn History.has(self, entry: Str) -> Bool {
+  claim result == @entries().has(entry)
+
+  @last_serials.has(entry)
+}
+
 pub fn History.entries_from(self, start: Size) -> List<Text> {
   proved require start <= @size()
   claim result == @entries()[start..]
@@ -45,20 +51,30 @@ pub fn History.add(edit self, take text: Text) {
   @queue.push_back(text)
 }
 
-// Removes the oldest entry in constant time, and returns it if no newer copy is left.
-pub fn History.remove_oldest(edit self) -> Text? {
+// Removes this many entries from the start, in time that's in proportion to their number.
+pub fn History.remove_oldest(edit self, count: Size) {
+  proved require count <= @size()
+  claim @entries() == (old self).entries()[count..]
+
+  // From about here, one pass over the index is quicker than looking up each text.
+  if count <= @size() / 8 {
+    for _ in 0..count { @remove_first() }
+    return
+  }
+
+  first = @first_serial
+  @last_serials.retain((_, serial) => serial -% first >= count)
+  for _ in 0..count { @queue.pop_front() }
+  @first_serial = first +% u64(count)
+}
+
+fn History.remove_first(edit self) {
   proved require @size() > 0
-  spec oldest = (old self).entries()[0]
-
   claim @entries() == (old self).entries()[1..]
-  claim result == if @entries().has(oldest) { none } else { oldest }
 
-  is_last_copy = @is_newest_copy(0)
-  text = @queue.pop_front() else panic("there is an entry")
+  if @is_newest_copy(0) { @last_serials.swap_remove(@queue[0]) }
+  @queue.pop_front()
   @first_serial = @first_serial +% 1
-  if not is_last_copy { return none }
-  @last_serials.swap_remove(text)
-  text
 }
 
 // Removes the entries that match, and returns them from oldest to newest. The index is renumbered

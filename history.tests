@@ -34,15 +34,26 @@ test "a pattern tells upper from lower case, and a blank part matches nothing" {
   expect history.remove(:exactly("a")) == [] and history.remove(:exactly("ab")) == ["ab"]
 }
 
-// The second start makes the serial numbers wrap around.
-test "removing the oldest takes one copy, and the rest are still found" {
+// The second start makes the serial numbers wrap around. A few entries are removed one at a time,
+// and many in one pass.
+test "removing the oldest leaves their newer copies, and the rest are still found" {
+  texts = List.filled_by(24, n => if n % 2 == 0 { "again {n % 10}" } else { "once {n}" })
   var history = History { first_serial: each(0, u64.max_value() - 1) }
-  for entry in ["a", "b", "a", "c", "b"] { history.add(entry) }
-  expect history.remove_oldest() is none and history.entries_from(0) == ["b", "a", "c", "b"]
-  expect [4, 3, 2, 1].map(end => history.find_older(end, _ => true)) == [3, 2, 1, none]
-  expect history.remove_oldest() is none and history.remove_oldest() == "a"
-  history.add("a")
-  expect history.remove(:exactly("c")) == ["c"]
-  expect history.entries_from(0).map(entry => (entry, history.position_of(entry)))
-    == [("b", 0), ("a", 1)]
+  for text in texts { history.add(text) }
+
+  count = each(0..=24)
+  history.remove_oldest(count)
+  history.add("new")
+  var kept = texts[count..] + ["new"]
+  if each(true, false) {
+    expect history.remove(:exactly("once 7")).size == kept.count(text => text == "once 7")
+    kept.retain(text => text != "once 7")
+  }
+
+  expect history.entries_from(0) == kept
+  for text in texts {
+    expect history.has(text) == kept.has(text)
+    expect history.find_older(kept.size, entry => entry == text) == kept.find_last(text)
+    if kept.has(text) { expect history.position_of(text) == kept.find_last(text) }
+  }
 }

@@ -112,7 +112,7 @@ pub fn Prompt.new(past: [Text], options: Options = Options {}) -> Prompt {
   var history = History.new()
   for entry in past {
     if not entry.is_blank() { history.add(entry) }
-    if not options.has_room_for(history.size()) { _ = history.remove_oldest() }
+    if not options.has_room_for(history.size()) { history.remove_oldest(1) }
   }
 
   Prompt { history, editor: Editor.new(options) }
@@ -326,9 +326,12 @@ fn Prompt.catch_up(edit self) {
   proved require @editor.is_at_draft()
   claim @history.entries() == (old self).entries() and @arrivals.is_empty() and @dropped == 0
 
-  // Arrivals come first, so that a repeat keeps the scratch edit of the copy whose place it takes.
+  edited = @editor.edited_among_oldest(@history, @dropped)
+  @history.remove_oldest(replace(edit @dropped, 0))
   for entry in replace(edit @arrivals, Deque()) { @history.add(entry) }
-  for _ in 0..replace(edit @dropped, 0) {
-    if @history.remove_oldest() is some(gone) { @editor.drop_scratch_edit(gone) }
+
+  // This comes last, so that a repeat keeps the scratch edit of the copy whose place it takes.
+  for entry in edited {
+    if not @history.has(entry) { @editor.drop_scratch_edit(entry) }
   }
 }
