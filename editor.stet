@@ -26,13 +26,34 @@ pub type Editor {
 // Browsing on from an entry that a search found isn't filtered, since it needn't have the prefix.
 pub data Recalled { position: Size, stored: Text, field: Field, is_filtered: Bool }
 
-// Whether all that the editor has taken from these entries is really there, and is up to date with
-// the scratch edits.
+// Whether the recalled entry and the search's match are really among these entries, and are up to
+// date with the scratch edits. The suggestion is left out, since it can outlast a dropped entry.
 pub spec fn Editor.fits(self, entries: [Text]) -> Bool {
-  (@suggestion == "" or any entry in entries { entry == @draft.text + @suggestion })
-    and (if @recalled is some(recalled) { @is_current(recalled, entries) } else { true })
+  (if @recalled is some(recalled) { @is_current(recalled, entries) } else { true })
     and (if @search is some(search) { @is_true_to(search, entries) } else { true })
 }
+
+// Whether the suggestion, if there is one, is the rest of one of these entries.
+pub spec fn Editor.suggests_one_of(self, entries: [Text]) -> Bool {
+  @suggestion == "" or any entry in entries { entry == @draft.text + @suggestion }
+}
+
+// Whether the suggestion is the rest of the same entry as before, or else of one of these.
+pub spec fn Editor.suggests_as_before_or(self, before: Editor, entries: [Text]) -> Bool {
+  @suggests_one_of(entries)
+    or (before.suggestion != ""
+      and @draft.text + @suggestion == before.draft.text + before.suggestion)
+}
+
+pub spec fn Editor.is_same_but_for_suggestion(self, other: Editor) -> Bool {
+  identical(@options, other.options)
+    and identical(@draft, other.draft)
+    and identical(@recalled, other.recalled)
+    and identical(@search, other.search)
+    and identical(@scratch_edits, other.scratch_edits)
+}
+
+pub spec fn Editor.has_scratch_edits(self) -> Bool { not @scratch_edits.is_empty() }
 
 // A recalled entry is its text's newest copy, passes its browse's filter, and shows its scratch
 // edit.
@@ -86,6 +107,9 @@ fn Editor.field(self) -> read Field {
 pub fn Editor.press(edit self, history: History, key: Key) {
   proved require @fits(history.entries())
   claim @fits(history.entries())
+  claim @suggests_as_before_or(old self, history.entries())
+  claim (@suggestion == old @suggestion and identical(@draft, old @draft))
+    or ((old self).is_at_draft() and @is_at_draft())
 
   if @search is none { @press_in_field(history, key) } else { @press_in_search(history, key) }
 }
@@ -144,6 +168,7 @@ pub fn Editor.submit(edit self) -> Text? {
 // Returns those of the history's first `count` entries that have a scratch edit.
 pub fn Editor.edited_among_oldest(self, history: History, count: Size) -> List<Text> {
   proved require count <= history.size()
+  claim result.size == 0 or (count > 0 and @has_scratch_edits())
 
   var edited = List<Text>()
   for position in 0..count {

@@ -31,8 +31,7 @@ pub fn Editor.step_off(edit self, history: History, pattern: Pattern) {
 
 // Whether the editor would fit these entries, once its positions had been looked up in them.
 pub spec fn Editor.fits_unnumbered(self, entries: [Text]) -> Bool {
-  (@suggestion == "" or any entry in entries { entry == @draft.text + @suggestion })
-    and (if @recalled is some(recalled) { @is_drawn_from(recalled, entries) } else { true })
+  (if @recalled is some(recalled) { @is_drawn_from(recalled, entries) } else { true })
     and (if @search is some(search) { @is_found_in(search, entries) } else { true })
 }
 

@@ -1,7 +1,14 @@
 // Laws about several calls, each written as a function that makes those calls. This file and its
 // parts are only here for their proofs, and the package's users can't import them.
 
-part laws/forgetting, laws/keys, laws/scratch_edits, laws/search, laws/sending, laws/suggestions
+part laws/arrivals
+part laws/forgetting
+part laws/keys
+part laws/limit
+part laws/scratch_edits
+part laws/search
+part laws/sending
+part laws/suggestions
 
 import ./editor { Recalled, adds_to, is_newest_ending }
 import ./field { is_one_line_on }
@@ -23,7 +30,7 @@ fn apply(edit prompt: Prompt, event: Event) {
 
 // Whether the event forgets any entry that has this stored text.
 spec fn forgets(event: Event, stored: Text) -> Bool {
-  event is :forget(pattern) and pattern.matches(stored)
+  event is :forget(pattern) and stored.size <= Size.max_items() and pattern.matches(stored)
 }
 
 // Whatever happens between leaving the draft and coming back, it's as it was left, apart from a
@@ -71,45 +78,6 @@ pub fn cancel_twice(edit prompt: Prompt) {
 
   prompt.press(:cancel)
   prompt.press(:cancel)
-}
-
-// Two prompts get the same calls, and only one gets entries from other sessions. They show the same
-// thing at each step of a browse or a search, including the one that ends it. If that step is a
-// set_text that edits the draft, only the new suggestion may differ, since it can be an arrival's.
-pub fn browse_with_and_without_arrivals(start: Prompt, events: [Event]) -> Bool {
-  claim result
-
-  var quiet = copy start, busy = copy start
-  for event in events {
-    invariant identical(busy.editor, quiet.editor)
-    invariant quiet.view().mode is :draft or identical(busy.history, quiet.history)
-    invariant quiet.draft().text == start.draft().text
-
-    if quiet.view().mode is :draft { break }
-    match event {
-      :press(key) => {
-        quiet.press(key)
-        busy.press(key)
-      }
-      :set_text(text, caret) => {
-        quiet.set_text(text, caret) catch _ {}
-        busy.set_text(text, caret) catch _ {}
-      }
-      :forget(pattern) => {
-        _ = quiet.forget_matching(pattern)
-        _ = busy.forget_matching(pattern)
-      }
-      :receive(entry) => busy.receive(entry)
-    }
-
-    if event is :set_text(_, _) and quiet.draft().text != start.draft().text {
-      return View { ..busy.view(), suggestion: "" } == View { ..quiet.view(), suggestion: "" }
-    }
-
-    if busy.view() != quiet.view() { return false }
-  }
-
-  true
 }
 
 // From the first line, up goes to the next older stop, or stays if there's none. From any other
@@ -180,13 +148,16 @@ pub fn keep_the_filter(edit prompt: Prompt, event: Event) {
 pub proof fn place_is_what_is_shown(prompt: Prompt) {
   spec view = prompt.view()
 
-  claim if view.mode is :draft { place(prompt) == prompt.entries().size }
-  claim if view.mode is :entry { prompt.entries().get(place(prompt)) == view.text }
-  claim if view.mode is :edited_entry { 0 <= place(prompt) < prompt.entries().size }
+  claim if view.mode is :draft { place(prompt) > prompt.entries().size }
+  claim if view.mode is :entry { browsed(prompt).get(place(prompt)) == view.text }
+  claim if view.mode is :edited_entry { 0 <= place(prompt) < browsed(prompt).size }
+
+  // Those are stored entries, after any that were dropped during the browse.
+  claim view.mode is :draft or browsed(prompt)[prompt.dropped..].is_prefix_of(prompt.entries())
 }
 
-// The position of the entry that's shown. The draft comes after all the entries.
-spec fn place(prompt: Prompt) -> Int { on_screen(prompt)?.position else prompt.entries().size }
+// The position of the entry that's shown. The draft comes after all that there could be.
+spec fn place(prompt: Prompt) -> Int { on_screen(prompt)?.position else Int.max_value() }
 
 // A search's match covers the entry that the arrows recalled.
 fn on_screen(prompt: Prompt) -> Recalled? {
@@ -195,7 +166,7 @@ fn on_screen(prompt: Prompt) -> Recalled? {
 
 // A browse covers the entries that were there when it left the draft.
 spec fn browsed(prompt: Prompt) -> [Text] {
-  if prompt.view().mode is :draft { prompt.entries() } else { prompt.history.entries() }
+  if prompt.view().mode is :draft { prompt.stored() } else { prompt.history.entries() }
 }
 
 spec fn is_filtered(prompt: Prompt) -> Bool {

@@ -101,6 +101,16 @@ pub type Prompt {
   claim @editor.fits(@history.entries())
   claim @dropped <= @history.size()
 
+  // The history has its dropped entries too, so all that's held is at most twice the limit.
+  claim if @editor.options.max_entries is some(limit) {
+    @history.size() - @dropped + @arrivals.size <= limit and @history.size() <= limit
+  } else {
+    @dropped == 0 and @editor.suggests_one_of(@history.entries())
+  }
+
+  // A suggestion may outlast a dropped entry, but is only ever chosen from the stored ones.
+  claim every pub method { @editor.suggests_as_before_or(old @editor, @stored()) }
+
 // Starts with an empty draft. The past entries go from oldest to newest. Blank ones are left out,
 // and so are the oldest if there are too many.
 pub fn Prompt.new(past: [Text], options: Options = Options {}) -> Prompt {
@@ -110,7 +120,9 @@ pub fn Prompt.new(past: [Text], options: Options = Options {}) -> Prompt {
   claim identical(result.editor, Editor.new(options)) and result.editor.options == options
 
   var history = History.new()
-  for entry in past {
+  for at, entry in past {
+    invariant history.entries() == newest(past[..at].filter(text => not text.is_blank()), options)
+
     if not entry.is_blank() { history.add(entry) }
     if not options.has_room_for(history.size()) { history.remove_oldest(1) }
   }
@@ -122,10 +134,13 @@ pub fn Prompt.view(self) -> View {
   claim never panics
   claim result.text.is_boundary(result.caret)
   claim result.suggestion == ""
+    or @editor.options.max_entries is not none
     or any entry in @entries() { entry == result.text + result.suggestion }
   claim result.suggestion == "" or (result.mode is :draft and result.caret == result.text.size)
   claim if result.mode is :draft { result == @draft() }
-  claim if result.mode is :entry { @entries().has(result.text) }
+  claim if result.mode is :entry {
+    @entries().has(result.text) or @history.entries()[..@dropped].has(result.text)
+  }
 
   @editor.view()
 }
@@ -135,7 +150,14 @@ pub fn Prompt.draft(self) -> View { @editor.draft_view() }
 
 // Returns the stored entries from oldest to newest, including repeats.
 pub fn Prompt.entries(self) -> List<Text> {
+  claim result == @stored()
+  claim if @editor.options.max_entries is some(limit) { result.size <= limit }
+
   @history.entries_from(@dropped) + @arrivals.into_list()
+}
+
+internal spec fn Prompt.stored(self) -> [Text] {
+  @history.entries()[@dropped..] + @arrivals.items()
 }
 
 pub fn Prompt.press(edit self, key: Key) {
@@ -146,7 +168,7 @@ pub fn Prompt.press(edit self, key: Key) {
   // The draft is out of reach during a browse or a search, and the keys that begin and end one
   // don't touch it.
   claim if (old self).view().mode is not :draft or @view().mode is not :draft {
-    @draft() == (old self).draft()
+    @draft() == (old self).draft() and @editor.suggestion == old @editor.suggestion
   }
 
   if @editor.is_at_draft() { @catch_up() }
@@ -157,7 +179,7 @@ pub fn Prompt.press(edit self, key: Key) {
 // full. The view doesn't change, and a browse that's in progress notices neither.
 pub fn Prompt.receive(edit self, entry: Str) {
   claim never panics
-  claim @entries() == after_storing(old self, entry)
+  claim @entries() == after_storing((old self).entries(), entry, @editor.options)
   claim @view() == (old self).view() and @draft() == (old self).draft()
 
   if entry.is_blank() { return }
@@ -173,9 +195,8 @@ pub fn Prompt.receive(edit self, entry: Str) {
   }
 }
 
-spec fn after_storing(prompt: Prompt, entry: Text) -> [Text] {
-  if entry.is_blank() { return prompt.entries() }
-  newest(prompt.entries() + [entry], prompt.editor.options)
+spec fn after_storing(entries: [Text], entry: Text, options: Options) -> [Text] {
+  if entry.is_blank() { entries } else { newest(entries + [entry], options) }
 }
 
 // Replaces the text and the caret that are shown, whether they're the draft's or an entry's. Use it
@@ -220,7 +241,11 @@ pub fn Prompt.submit(edit self) -> Text? {
   }
 
   claim @entries()
-    == if result is some(sent) { after_storing(old self, sent) } else { (old self).entries() }
+    == if result is some(sent) {
+      after_storing((old self).entries(), sent, @editor.options)
+    } else {
+      (old self).entries()
+    }
 
   sent = try @submit_privately()
   @receive(sent)
@@ -264,20 +289,35 @@ pub fn Prompt.forget_containing(edit self, part: Str) -> List<Text> {
 }
 
 internal fn Prompt.forget_matching(edit self, pattern: Pattern) -> List<Text> {
-  claim @entries() == (old self).entries().filter(entry => not pattern.matches(entry))
-  claim is_report_of(result, (old self).entries().filter(entry => pattern.matches(entry)))
+  claim @stored() == (old self).stored().filter(entry => not pattern.matches(entry))
+  claim is_report_of(result, (old self).stored().filter(entry => pattern.matches(entry)))
+  claim every entry in @history.entries() { not pattern.matches(entry) }
+  claim if (old @editor).is_at_draft() {
+    @editor.is_at_draft()
+  } else {
+    @history.entries() == (old @history).entries().filter(entry => not pattern.matches(entry))
+  }
+
+  claim every entry: Text {
+    if pattern.matches(entry) { @editor.text_for(entry) == entry }
+  }
+
+  claim every entry: Text {
+    pattern.matches(entry)
+      or @editor.text_for(entry) == (old @editor).text_for(entry)
+      or (old @dropped > 0
+        and (old @editor).is_at_draft()
+        and not (old self).stored().has(entry)
+        and @editor.text_for(entry) == entry)
+  }
 
   was_at_draft = @editor.is_at_draft()
   needs_suggestion = @editor.suggests_from(pattern)
   @editor.step_off(@history, pattern)
-
-  // Dropped entries leave the browse too, but they weren't stored, so they aren't reported.
-  dropped_matches = @history.count_older(@dropped, entry => pattern.matches(entry))
-  var removed = @history.remove(pattern)
-  removed.remove_range(0, dropped_matches)
-  @dropped -= dropped_matches
+  var removed = remove_matching(edit @history, edit @dropped, pattern)
   removed.append(pattern.remove_from(edit @arrivals))
   @editor.renumber(@history)
+  prove every entry in (old self).stored() { pattern.matches(entry) or @stored().has(entry) }
 
   // Arrivals only count if there was no browse or search, even one that has just ended.
   if needs_suggestion {
@@ -286,6 +326,33 @@ internal fn Prompt.forget_matching(edit self, pattern: Pattern) -> List<Text> {
   }
 
   distinct_newest_first(removed)
+}
+
+// Dropped entries that match leave the history too, but only the stored ones are returned.
+fn remove_matching(edit history: History, edit dropped: Size, pattern: Pattern) -> List<Text> {
+  proved require dropped <= history.size()
+  spec before = (old history).entries()
+  spec unstored = before[..old dropped]
+  spec stored = before[old dropped..]
+
+  claim history.entries() == before.filter(entry => not pattern.matches(entry))
+  claim dropped == unstored.filter(entry => not pattern.matches(entry)).size
+  claim dropped <= history.size()
+  claim history.entries()[dropped..] == stored.filter(entry => not pattern.matches(entry))
+  claim result == stored.filter(entry => pattern.matches(entry))
+
+  prove before == unstored + stored
+  prove before.filter(entry => pattern.matches(entry))
+    == unstored.filter(entry => pattern.matches(entry))
+      + stored.filter(entry => pattern.matches(entry))
+  prove before.filter(entry => not pattern.matches(entry))
+    == unstored.filter(entry => not pattern.matches(entry))
+      + stored.filter(entry => not pattern.matches(entry))
+  dropped_matches = history.count_older(dropped, entry => pattern.matches(entry))
+  var removed = history.remove(pattern)
+  removed.remove_range(0, dropped_matches)
+  dropped -= dropped_matches
+  removed
 }
 
 // Whether these are just the entries' texts, once each, in order of their last copies from the end.
@@ -324,14 +391,40 @@ fn distinct_newest_first(take entries: List<Text>) -> List<Text> {
 // Brings the history up to date with what has arrived and what has been dropped.
 fn Prompt.catch_up(edit self) {
   proved require @editor.is_at_draft()
-  claim @history.entries() == (old self).entries() and @arrivals.is_empty() and @dropped == 0
+  claim @history.entries() == (old self).stored() and @arrivals.is_empty() and @dropped == 0
+  claim if old @dropped == 0 or not (old @editor).has_scratch_edits() {
+    identical(@editor, old @editor)
+  }
+
+  claim every entry in @history.entries() {
+    @editor.text_for(entry) == (old @editor).text_for(entry)
+  }
+
+  claim every entry: Text {
+    @editor.text_for(entry) == (old @editor).text_for(entry) or @editor.text_for(entry) == entry
+  }
 
   edited = @editor.edited_among_oldest(@history, @dropped)
   @history.remove_oldest(replace(edit @dropped, 0))
-  for entry in replace(edit @arrivals, Deque()) { @history.add(entry) }
+  arrivals = replace(edit @arrivals, Deque())
+  for at, entry in arrivals {
+    invariant @history.entries()
+      == (old @history).entries()[old @dropped..] + arrivals.items()[..at]
+
+    @history.add(entry)
+  }
 
   // This comes last, so that a repeat keeps the scratch edit of the copy whose place it takes.
   for entry in edited {
+    invariant edited.size > 0 or identical(@editor, old @editor)
+    invariant every kept in @history.entries() {
+      @editor.text_for(kept) == (old @editor).text_for(kept)
+    }
+
+    invariant every text: Text {
+      @editor.text_for(text) == (old @editor).text_for(text) or @editor.text_for(text) == text
+    }
+
     if not @history.has(entry) { @editor.drop_scratch_edit(entry) }
   }
 }

@@ -36,14 +36,17 @@ pub fn forget_and_report(edit prompt: Prompt, way: Way) -> List<Text> {
   forget(edit prompt, way)
 }
 
-// Their scratch edits go with them. The draft and every other scratch edit stay.
+// Their scratch edits go with them. The draft and every other entry's scratch edit stay.
 pub fn forget_and_keep_my_typing(edit prompt: Prompt, way: Way) {
   spec before = old prompt
 
   claim prompt.draft().text == before.draft().text and prompt.draft().caret == before.draft().caret
   claim every entry: Text {
     prompt.editor.text_for(entry)
-      == if goes(before, way, entry) { entry } else { before.editor.text_for(entry) }
+        == if goes(before, way, entry) { entry } else { before.editor.text_for(entry) }
+      or (before.dropped > 0
+        and is_left_behind(before, entry)
+        and prompt.editor.text_for(entry) == entry)
   }
 
   _ = forget(edit prompt, way)
@@ -147,7 +150,8 @@ pub fn forget_and_search_on(edit prompt: Prompt, pattern: Pattern) {
 }
 
 // A suggestion, in sight or not, is chosen again if its entry goes, and otherwise stays as it is,
-// even if that's none. The choice includes arrivals just if the prompt was at the draft.
+// even if that's none. The choice includes arrivals just if the prompt was at the draft, and never
+// includes dropped entries.
 pub fn forget_and_suggest(edit prompt: Prompt, pattern: Pattern) {
   spec before = old prompt
   spec ending = before.editor.suggestion
@@ -162,18 +166,48 @@ pub fn forget_and_suggest(edit prompt: Prompt, pattern: Pattern) {
   claim if is_lost and before.view().mode is :draft { prompt.arrivals.is_empty() }
   claim if before.view().mode is not :draft {
     prompt.history.entries() == before.history.entries().filter(entry => not pattern.matches(entry))
+      and prompt.dropped
+        == before.history.entries()[..before.dropped]
+          .filter(entry => not pattern.matches(entry)).size
   }
 
   _ = prompt.forget_matching(pattern)
 }
 
-// Once a text isn't among the entries, no event but its arrival gets it saved, recalled, found or
+// What's forgotten is out of reach, even if it had been dropped and a browse or the suggestion
+// still had it.
+pub fn forget_for_good(edit prompt: Prompt, pattern: Pattern, gone: Text) {
+  proved require pattern.matches(gone)
+  claim is_out_of_reach(prompt, gone) and not suggests(prompt, gone)
+
+  _ = prompt.forget_matching(pattern)
+}
+
+// Once a text is out of reach, no event but its arrival gets it saved, recalled, found or newly
 // suggested. The text that's shown is always the draft's or that of `shown_entry`.
-pub fn stay_forgotten(edit prompt: Prompt, gone: Text, event: Event) -> View {
-  require not prompt.entries().has(gone), event != :receive(gone)
-  claim not prompt.entries().has(gone) and shown_entry(prompt) != gone
-  claim result.suggestion == "" or result.text + result.suggestion != gone
+pub fn stay_out_of_reach(edit prompt: Prompt, gone: Text, event: Event) -> View {
+  proved require is_out_of_reach(prompt, gone) and event != :receive(gone)
+  claim is_out_of_reach(prompt, gone) and shown_entry(prompt) != gone
+  claim if not suggests(old prompt, gone) {
+    not suggests(prompt, gone)
+      and (result.suggestion == "" or result.text + result.suggestion != gone)
+  }
 
   apply(edit prompt, event)
+  prove not prompt.stored().has(gone) by { cases event }
+  prove prompt.editor.is_at_draft() or not prompt.history.entries().has(gone) by { cases event }
+  prove prompt.editor.suggests_as_before_or((old prompt).editor, prompt.stored()) by { cases event }
+
   prompt.view()
+}
+
+// Whether the text isn't stored, and isn't part of a browse or a search that's in progress. So this
+// is true of a dropped one as soon as the prompt is at the draft.
+spec fn is_out_of_reach(prompt: Prompt, text: Text) -> Bool {
+  not prompt.stored().has(text) and not browsed(prompt).has(text)
+}
+
+// Whether the suggestion, in sight or not, is the rest of this entry.
+spec fn suggests(prompt: Prompt, entry: Text) -> Bool {
+  prompt.editor.suggestion != "" and prompt.draft().text + prompt.editor.suggestion == entry
 }

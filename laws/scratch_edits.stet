@@ -19,21 +19,31 @@ pub proof fn an_entry_is_shown_as_edited(prompt: Prompt) {
 }
 
 // An event can only change the entry that's shown, and only if it's an edit, or one that it
-// forgets.
+// forgets. Back at the draft, an entry that was dropped loses its edit, if no copy of it is stored.
 pub fn keep_scratch_edits(edit prompt: Prompt, event: Event) {
   spec before = old prompt
 
   claim every entry: Text {
     prompt.editor.text_for(entry) == before.editor.text_for(entry)
       or forgets(event, entry)
+      or (before.dropped > 0 and is_left_behind(before, entry))
       or (is_edit(before, event) and shown_entry(before) == entry and shown_entry(prompt) == entry)
   }
 
   apply(edit prompt, event)
+  prove every entry: Text {
+    prompt.editor.text_for(entry) == before.editor.text_for(entry)
+      or forgets(event, entry)
+      or (before.dropped > 0 and is_left_behind(before, entry))
+      or (is_edit(before, event) and shown_entry(before) == entry and shown_entry(prompt) == entry)
+  } by {
+    cases event
+  }
 }
 
 // The same, from the user's side: whatever happens after I leave an entry, short of sending
-// something or forgetting that entry, it has the text that I left in it when I next see it.
+// something, forgetting that entry or leaving it behind, it has the text that I left in it when I
+// next see it.
 pub fn leave_an_entry_and_return(edit prompt: Prompt, leaving_key: Key, events: [Event]) {
   require on_screen(prompt) is not none
   proved require not is_edit(prompt, :press(leaving_key))
@@ -51,6 +61,10 @@ pub fn leave_an_entry_and_return(edit prompt: Prompt, leaving_key: Key, events: 
     invariant prompt.editor.text_for(left) == (old prompt).view().text
 
     if on_screen(prompt)?.stored == left { return }
+    if prompt.dropped > 0 and not prompt.view().is_recalled() and not prompt.entries().has(left) {
+      return
+    }
+
     prove shown_entry(prompt) != left
     keep_scratch_edits(edit prompt, event)
   }
@@ -87,7 +101,12 @@ pub proof fn a_new_prompt_has_no_scratch_edits(past: [Text], options: Options, e
 }
 
 // The stored text of the entry that's shown.
-spec fn shown_entry(prompt: Prompt) -> Text? { prompt.entries().get(place(prompt)) }
+spec fn shown_entry(prompt: Prompt) -> Text? { prompt.history.entries().get(place(prompt)) }
+
+// Whether the draft is shown, with no copy of this entry stored.
+spec fn is_left_behind(prompt: Prompt, entry: Text) -> Bool {
+  not prompt.view().is_recalled() and not prompt.stored().has(entry)
+}
 
 // In a search, typing and erasing backward edit the query.
 spec fn is_edit(prompt: Prompt, event: Event) -> Bool {
