@@ -28,7 +28,8 @@ fn apply(edit prompt: Prompt, event: Event) {
   }
 }
 
-// Whether the event forgets any entry that has this stored text.
+// Whether the event forgets any entry that has this stored text. A proof's text may be too long to
+// be one.
 spec fn forgets(event: Event, stored: Text) -> Bool {
   event is :forget(pattern) and stored.size <= Size.max_items() and pattern.matches(stored)
 }
@@ -131,6 +132,8 @@ pub fn keep_the_filter(edit prompt: Prompt, event: Event) {
   claim prompt.editor.options == before.editor.options
   claim if prompt.view().mode is :entry | :edited_entry and before.view().mode is not :search(_) {
     is_filtered(prompt) == is_filtered(before)
+  } by {
+    cases event
   }
 
   claim if has_match(prompt) { not is_filtered(prompt) }
@@ -139,6 +142,8 @@ pub fn keep_the_filter(edit prompt: Prompt, event: Event) {
       and prompt.view().mode is not :search(_)
       and event is not :press(:cancel) {
     is_filtered(prompt) == is_filtered(before)
+  } by {
+    cases event
   }
 
   apply(edit prompt, event)

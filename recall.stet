@@ -292,6 +292,7 @@ internal fn Prompt.forget_matching(edit self, pattern: Pattern) -> List<Text> {
   claim @stored() == (old self).stored().filter(entry => not pattern.matches(entry))
   claim is_report_of(result, (old self).stored().filter(entry => pattern.matches(entry)))
   claim every entry in @history.entries() { not pattern.matches(entry) }
+  claim @editor.suggestion == old @editor.suggestion or (old @editor).suggests_from(pattern)
   claim if (old @editor).is_at_draft() {
     @editor.is_at_draft()
   } else {

@@ -99,11 +99,20 @@ fn press_in_both_searches(edit busy: Prompt, edit quiet: Prompt, key: Key) {
 
 fn forget_in_both(edit busy: Prompt, edit quiet: Prompt, pattern: Pattern) {
   proved require not quiet.editor.is_at_draft() and are_in_step(busy, quiet)
-  claim are_in_step(busy, quiet)
+  claim busy.editor.is_same_but_for_suggestion(quiet.editor)
+  claim identical(busy.history, quiet.history)
+  claim busy.dropped >= quiet.dropped
   claim if has_same_suggestion(old busy, old quiet, true) { has_same_suggestion(busy, quiet, true) }
   claim if has_same_suggestion(old busy, old quiet, false)
       and old busy.dropped == old quiet.dropped {
     has_same_suggestion(busy, quiet, false)
+  }
+
+  // The busy prompt's dropped entries begin with the quiet one's. Saying so shortens the search.
+  spec entries = quiet.history.entries()
+  prove entries[..busy.dropped].filter(entry => not pattern.matches(entry)).size
+      >= entries[..quiet.dropped].filter(entry => not pattern.matches(entry)).size by {
+    prove entries[..busy.dropped] == entries[..quiet.dropped] + entries[quiet.dropped..busy.dropped]
   }
 
   _ = quiet.forget_matching(pattern)

@@ -30,7 +30,10 @@ spec fn goes(prompt: Prompt, way: Way, stored: Text) -> Bool {
 pub fn forget_and_report(edit prompt: Prompt, way: Way) -> List<Text> {
   spec before = old prompt
 
-  claim prompt.entries() == before.entries().filter(entry => not goes(before, way, entry))
+  claim prompt.entries() == before.entries().filter(entry => not goes(before, way, entry)) by {
+    cases way
+  }
+
   claim is_report_of(result, before.entries().filter(entry => goes(before, way, entry)))
 
   forget(edit prompt, way)

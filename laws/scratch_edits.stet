@@ -28,17 +28,11 @@ pub fn keep_scratch_edits(edit prompt: Prompt, event: Event) {
       or forgets(event, entry)
       or (before.dropped > 0 and is_left_behind(before, entry))
       or (is_edit(before, event) and shown_entry(before) == entry and shown_entry(prompt) == entry)
-  }
-
-  apply(edit prompt, event)
-  prove every entry: Text {
-    prompt.editor.text_for(entry) == before.editor.text_for(entry)
-      or forgets(event, entry)
-      or (before.dropped > 0 and is_left_behind(before, entry))
-      or (is_edit(before, event) and shown_entry(before) == entry and shown_entry(prompt) == entry)
   } by {
     cases event
   }
+
+  apply(edit prompt, event)
 }
 
 // The same, from the user's side: whatever happens after I leave an entry, short of sending
