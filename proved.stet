@@ -133,7 +133,7 @@ pub fn keep_the_filter(edit prompt: Prompt, event: Event) {
   claim if prompt.view().mode is :entry | :edited_entry and before.view().mode is not :search(_) {
     is_filtered(prompt) == is_filtered(before)
   } by {
-    cases event
+    cases event  // This takes a far shorter search.
   }
 
   claim if has_match(prompt) { not is_filtered(prompt) }
@@ -143,7 +143,7 @@ pub fn keep_the_filter(edit prompt: Prompt, event: Event) {
       and event is not :press(:cancel) {
     is_filtered(prompt) == is_filtered(before)
   } by {
-    cases event
+    cases event  // This takes a far shorter search.
   }
 
   apply(edit prompt, event)

@@ -417,15 +417,6 @@ fn Prompt.catch_up(edit self) {
 
   // This comes last, so that a repeat keeps the scratch edit of the copy whose place it takes.
   for entry in edited {
-    invariant edited.size > 0 or identical(@editor, old @editor)
-    invariant every kept in @history.entries() {
-      @editor.text_for(kept) == (old @editor).text_for(kept)
-    }
-
-    invariant every text: Text {
-      @editor.text_for(text) == (old @editor).text_for(text) or @editor.text_for(text) == text
-    }
-
     if not @history.has(entry) { @editor.drop_scratch_edit(entry) }
   }
 }

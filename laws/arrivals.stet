@@ -111,9 +111,7 @@ fn forget_in_both(edit busy: Prompt, edit quiet: Prompt, pattern: Pattern) {
   // The busy prompt's dropped entries begin with the quiet one's. Saying so shortens the search.
   spec entries = quiet.history.entries()
   prove entries[..busy.dropped].filter(entry => not pattern.matches(entry)).size
-      >= entries[..quiet.dropped].filter(entry => not pattern.matches(entry)).size by {
-    prove entries[..busy.dropped] == entries[..quiet.dropped] + entries[quiet.dropped..busy.dropped]
-  }
+    >= entries[..quiet.dropped].filter(entry => not pattern.matches(entry)).size
 
   _ = quiet.forget_matching(pattern)
   _ = busy.forget_matching(pattern)

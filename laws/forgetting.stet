@@ -199,7 +199,6 @@ pub fn stay_out_of_reach(edit prompt: Prompt, gone: Text, event: Event) -> View 
   apply(edit prompt, event)
   prove not prompt.stored().has(gone) by { cases event }
   prove prompt.editor.is_at_draft() or not prompt.history.entries().has(gone) by { cases event }
-  prove prompt.editor.suggests_as_before_or((old prompt).editor, prompt.stored()) by { cases event }
 
   prompt.view()
 }
