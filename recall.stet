@@ -407,10 +407,9 @@ fn Prompt.catch_up(edit self) {
 
   edited = @editor.edited_among_oldest(@history, @dropped)
   @history.remove_oldest(replace(edit @dropped, 0))
-  arrivals = replace(edit @arrivals, Deque())
+  arrivals = replace(edit @arrivals, Deque()).into_list()
   for at, entry in arrivals {
-    invariant @history.entries()
-      == (old @history).entries()[old @dropped..] + arrivals.items()[..at]
+    invariant @history.entries() == (old @history).entries()[old @dropped..] + arrivals[..at]
 
     @history.add(entry)
   }
