@@ -1,6 +1,6 @@
 # recall
 
-A browsable history for any prompt, such as a chat box, a console or a search field. It has prefix filtering, reverse search, faint suggestions that are accepted word by word, and scratch edits that leave the draft and the stored entries alone. Users can forget an entry, or send something without storing it.
+A browsable history for any prompt, such as a chat box, a console or a search field. It has prefix filtering, reverse search, faint suggestions that are accepted word by word, and scratch edits that leave the draft and the stored entries alone. Users can forget an entry, or send something without storing it, and you can keep the history to a set size.
 
 You pass it keys, and draw the text, the caret and the suggestion that it returns. It does no input or output of its own.
 
@@ -33,7 +33,7 @@ fn main() {
 
 | Call | What it does |
 |-|-|
-| `Prompt.new(past, options)` | Starts with the past entries, oldest first. The options can turn off `filters_by_prefix` and `suggests`. |
+| `Prompt.new(past, options)` | Starts with the past entries, oldest first. The options can turn off `filters_by_prefix` and `suggests`, and set `max_entries`. |
 | `press(key)` | Handles a key. |
 | `view()` | Returns the `text`, the `caret` as a byte offset, the `suggestion` and the `mode`. In a search, the mode has the query and the part that was found. `is_recalled()` says whether the text is an entry's, and not the draft's. |
 | `submit()` | Returns the text that's shown, and stores it unless it's blank. In a search that has found nothing, it closes the search and returns none. |
@@ -58,7 +58,7 @@ fn main() {
 | `cancel` | Goes back to the draft, or from there dismisses the suggestion. | Goes back to where the search began. |
 | `revert` | Drops the entry's scratch edit. | Takes the match, without its scratch edit. |
 
-Browsing shows the entries that begin with the draft's text before the caret, so `home` on the first line and then `up` browses all of them. A scratch edit lasts until something is sent, or its entry is forgotten.
+Browsing shows the entries that begin with the draft's text before the caret, so `home` on the first line and then `up` browses all of them. A scratch edit lasts until something is sent, or its entry is forgotten or dropped.
 
 If your text box wraps lines or edits its own text, call `set_text` after each change, and pass on `up` and `down` only from its top and bottom rows. In a search, pass on every key.
 
@@ -67,6 +67,14 @@ If your text box wraps lines or edits its own text, call `set_text` after each c
 Each of the three calls goes by an entry's stored text, and removes every copy of it and its scratch edit. It returns the texts that it forgot, once each and newest first. Erase those from your saved history, and tell your other sessions. Each call reads the whole history, so if `forget_containing` reports many, have the other sessions make that same call, and not one `forget` for each.
 
 An entry that isn't forgotten stays on screen. From one that is, a browse or a search goes to the next older entry that it would show, or else the next newer. If there's neither, a browse returns to the draft, and a search stays open with nothing found. A suggestion whose entry is forgotten is chosen again. The draft and the scratch edits of other entries are the user's own typing, and stay even if they hold the forgotten text.
+
+## Keeping the history to a set size
+
+`Prompt.new(past, Options { max_entries: 10_000 })` keeps only the newest 10,000 entries, counting each copy of a repeat. By default there's no limit, and with 0 nothing is stored. Sending or receiving into a full history drops the oldest entry, and a newer copy of its text stays.
+
+A dropped entry leaves `entries()` at once, but nothing changes under the user's hands. A browse or a search that's in progress keeps it until the prompt is back at the draft, and a suggestion that's already chosen stays until the draft is edited. Forgetting takes it from those too.
+
+**Forgetting reports only entries that are still stored, so a history that you saved earlier may still have a dropped one.** To be sure that a secret is gone, replace what you saved with `entries()`, or search it yourself, even if the report is empty. Pass the call on to your other sessions too, since they may still have it. Forgetting makes room, and brings no dropped entry back.
 
 ## Limits
 
@@ -79,11 +87,17 @@ These hold for every history and every call. The laws are in [proved.stet](prove
 
 **The draft and the stored entries**
 - Coming back from a browse or a search shows the draft's text, caret and suggestion as they were left, whatever keys were pressed, entries were edited or arrivals came in between. Forgetting can change only the suggestion, and only by forgetting its entry. Two presses of `cancel` always get back.
-- No key, and no `set_text`, changes the stored entries. `submit` and `receive` only add one at the end.
+- No key, and no `set_text`, changes the stored entries. `submit` and `receive` only add one at the end, and drop the oldest if the history is full.
 - `submit_privately` leaves the entries as they are. It returns what `submit` would, and does the same to the draft, a search and the scratch edits.
 - The text that's shown is the draft's, unless `is_recalled()` says that it's an entry's.
 - Sending clears the draft only if what was sent begins with all of it.
-- An arrival never changes the view. A browse or a search shows the same thing at each step as it would have with no arrivals during it. If `set_text` ends a search by editing the draft, the new suggestion may come from one of them.
+- An arrival never changes the view. A browse or a search shows the same thing at each step as it would have with no arrivals during it. If `set_text` ends a search by editing the draft, the new suggestion may come from one of them. And once they have dropped entries, a suggestion that forgetting chooses again may be missing.
+
+**The limit**
+- The entries are never more than the limit, and a new prompt has the newest of the past ones that aren't blank.
+- Sending or receiving loses no entry while there's room. In a full history it loses just the oldest, and the others keep their order. The new entry is stored unless it's blank or the limit is 0.
+- Once the prompt is at the draft, no key, `set_text` or forgetting recalls, finds or newly suggests a text that has no stored copy, or brings it back among the entries.
+- With the dropped ones that a browse still shows, a prompt holds at most twice the limit of entries.
 
 **The arrows,** outside a search
 - `up` from any line but the first moves the caret to the line above, in the same text. No key but `up` and `search` leaves the draft.
@@ -91,28 +105,28 @@ These hold for every history and every call. The laws are in [proved.stet](prove
 - A browse from the draft is filtered if the options say so, and one from a search's match isn't.
 
 **Scratch edits**
-- An entry that I leave has the text that I left in it when I next see it, by the arrows or by a search, unless something was sent or that entry was forgotten in between.
+- An entry that I leave has the text that I left in it when I next see it, by the arrows or by a search, unless something was sent in between, or that entry was forgotten, or the draft was shown with no copy of it stored.
 - If one arrow takes me from an entry that I edited to another entry, the other arrow brings me back, after any lines that it has to cross.
 - An edit changes only the entry that's shown. An entry that hasn't been edited shows its stored text, and so does one after `revert`, and all of them after sending.
 
 **Suggestions**
-- The draft and its suggestion add up to a stored entry, and `submit` returns the text without the suggestion.
+- The draft and its suggestion add up to an entry that was stored when the suggestion was chosen, and with no limit, to one that still is. `submit` returns the text without the suggestion.
 - Only `right`, `word_right` and `accept` move a suggestion into the text, and only while it's shown. They add its beginning and nothing else: all of it, or for `word_right` at least some. Outside a search, typing adds just what was typed, at the caret, and the erasing keys only take away text beside the caret.
 - An edit that leaves the caret at the end of the draft offers the ending of the newest entry that adds more than whitespace, unless the draft is blank or suggestions are off. Accepting a word goes on with the same entry, while more than whitespace is left of it.
 
 **Searching**
 - A match contains the query, ignoring case, and the part that's marked is the query.
-- A search finds nothing only if the query is empty, or no entry has it. It reads entries with their scratch edits, and leaves out those that arrived since the prompt left the draft.
+- A search finds nothing only if the query is empty, or no entry has it. It reads entries with their scratch edits, and covers those that were stored when the prompt left the draft, unless they've been forgotten.
 - A changed query shows the newest match, and typing or erasing that changes nothing keeps the match. Stepping either way misses no match, and skips only those that equal a newer entry.
 - Canceling a search shows just what was shown before it began, if nothing was forgotten during it.
 
 **Forgetting,** in each of the three ways
-- It removes every copy of just the entries that the call names, including arrivals, and drops their scratch edits. It reports each of their texts once, newest first by its newest copy.
+- It removes every copy of just the entries that the call names, including arrivals, and drops their scratch edits. It reports each of the texts that were still stored once, newest first by its newest copy.
 - The other entries keep their order and their scratch edits, and the draft keeps its text and caret.
 - A forgotten text isn't among the entries, and no key, `set_text` or later forgetting recalls, finds or suggests it, until it's sent or received again. The same text can still be in the draft, or in another entry's scratch edit.
 - An entry or a match that isn't forgotten stays on screen with its caret. A search stays open with its query, and keeps the entry at which it began, or counts as having begun at the draft if that's forgotten.
 - From a forgotten entry or match, it goes to the next older one that the arrows would show, or else the next newer. Only if there's neither does a browse return to the draft, or a search find nothing.
-- A suggestion whose entry is forgotten is chosen again, even out of sight, from all the entries if the prompt was at the draft, and otherwise without the arrivals. Any other suggestion stays, and if there was none, none appears.
+- A suggestion whose entry is forgotten is chosen again, even out of sight, from all the entries if the prompt was at the draft, and otherwise without the arrivals and the entries dropped for them. Any other suggestion stays, and if there was none, none appears.
 
 **Panics**
 - The caret is never inside a character, and no call panics, short of running out of memory. One thing is checked at run time instead: that a line's width in columns fits in an Int.
@@ -125,7 +139,10 @@ These hold for every history and every call. The laws are in [proved.stet](prove
 - That one `cancel` is enough to get from an entry to the draft, and that the draft keeps the column that its caret was aiming for.
 - That a search opens with an empty query, and marks the first match in an entry.
 - Where the caret lands when forgetting moves to another entry, and how long forgetting takes.
+- That a scratch edit does go with its entry's last copy, and how long dropping takes.
 
-There are examples of these, and long random sessions are compared with a plain model after every step ([tests/model.tests](tests/model.tests)). The sessions have CR LF, wide characters, accents, joined emoji, flags, and letters whose cases differ in size. The model shares only the `unicode` package with the code. Nothing is proved about the demo, and it doesn't scroll a text that's taller than the screen.
+There are examples of these, and long random sessions are compared with a plain model after every step ([tests/model.tests](tests/model.tests)). The sessions run with and without a limit, and have CR LF, wide characters, accents, joined emoji, flags, and letters whose cases differ in size. The model shares only the `unicode` package with the code. Nothing is proved about the demo, and it doesn't scroll a text that's taller than the screen.
 
-With a million entries, loading took about 0.1 s, a key that scans them all took 10 ms, and a search that finds nothing took 40 ms for each key ([test/large.stet](test/large.stet)). Forgetting one of them took about 0.1 s, all of them 0.2 s, and all of them with a scratch edit on each 0.3 s ([test/large_forgetting.stet](test/large_forgetting.stet)). If a search's only match is forgotten, looking for another adds the time of one key in that search, which was 0.3 s for a million lines of Russian. Entries are only dropped when they're forgotten, so to limit the history, pass fewer to `Prompt.new`.
+With a million entries, loading took about 0.1 s, a key that scans them all took 10 ms, and a search that finds nothing took 40 ms for each key ([test/large.stet](test/large.stet)). Forgetting one of them took about 0.1 s, all of them 0.2 s, and all of them with a scratch edit on each 0.3 s ([test/large_forgetting.stet](test/large_forgetting.stet)). If a search's only match is forgotten, looking for another adds the time of one key in that search, which was 0.3 s for a million lines of Russian.
+
+With a full history of a million, receiving and recalling 100,000 entries took 0.05 s in all. The first key after a browse during which every entry was replaced took 0.1 s ([test/large_limit.stet](test/large_limit.stet)). Memory was measured by hand, and was the same after 12 million arrivals as after 3 million, whether they came at the draft, during one browse or between scratch edits.

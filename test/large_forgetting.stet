@@ -1,6 +1,6 @@
 // Forgets from a million entries, in each state that makes for more work, and prints how long it
-// took. Each should be under half a second. Only the first is held to that here, since the slowest
-// leave too little room for a slow or busy machine.
+// took. Each should be under half a second, apart from looking for a search's next match. Only the
+// first is held to that here, since the slowest leave too little room for a slow or busy machine.
 
 import recall { Key, Prompt }
 
