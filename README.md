@@ -85,19 +85,21 @@ A dropped entry leaves `entries()` at once, but nothing changes under the user's
 
 These hold for every history and every call. The laws are in [proved.stet](proved.stet) and [laws/](laws/). They take Stet's `unicode` package as right, including what "ignoring case" means.
 
+In all of them, a browse or a search covers the entries that were stored when the prompt left the draft, apart from any that have been forgotten. It leaves out later arrivals, and keeps the entries that were dropped for them.
+
 **The draft and the stored entries**
-- Coming back from a browse or a search shows the draft's text, caret and suggestion as they were left, whatever keys were pressed, entries were edited or arrivals came in between. Forgetting can change only the suggestion, and only by forgetting its entry. Two presses of `cancel` always get back.
+- Coming back from a browse or a search shows the draft's text, caret and suggestion as they were left, whatever keys were pressed, entries were edited or arrivals came in between. Forgetting can change only the suggestion, and only by forgetting its entry. It takes at most two presses of `cancel` to get back.
 - No key, and no `set_text`, changes the stored entries. `submit` and `receive` only add one at the end, and drop the oldest if the history is full.
 - `submit_privately` leaves the entries as they are. It returns what `submit` would, and does the same to the draft, a search and the scratch edits.
 - The text that's shown is the draft's, unless `is_recalled()` says that it's an entry's.
 - Sending clears the draft only if what was sent begins with all of it.
-- An arrival never changes the view. A browse or a search shows the same thing at each step as it would have with no arrivals during it. If `set_text` ends a search by editing the draft, the new suggestion may come from one of them. And once they have dropped entries, a suggestion that forgetting chooses again may be missing.
+- An arrival never changes the view, and a browse or a search goes on just as it would have without it. Back at the draft, only a newly chosen suggestion can differ, since it may come from an arrival, and can't come from an entry that was dropped for one.
 
 **The limit**
 - The entries are never more than the limit, and a new prompt has the newest of the past ones that aren't blank.
 - Sending or receiving loses no entry while there's room. In a full history it loses just the oldest, and the others keep their order. The new entry is stored unless it's blank or the limit is 0.
-- Once the prompt is at the draft, no key, `set_text` or forgetting recalls, finds or newly suggests a text that has no stored copy, or brings it back among the entries.
-- With the dropped ones that a browse still shows, a prompt holds at most twice the limit of entries.
+- Once a text's last copy is dropped and the prompt is at the draft, it isn't recalled, found or newly suggested, until it's sent or received again.
+- A prompt holds at most twice the limit of entries, counting the dropped ones that a browse still shows. That count leaves out scratch edits, so it doesn't prove that memory stops growing.
 
 **The arrows,** outside a search
 - `up` from any line but the first moves the caret to the line above, in the same text. No key but `up` and `search` leaves the draft.
@@ -105,28 +107,29 @@ These hold for every history and every call. The laws are in [proved.stet](prove
 - A browse from the draft is filtered if the options say so, and one from a search's match isn't.
 
 **Scratch edits**
-- An entry that I leave has the text that I left in it when I next see it, by the arrows or by a search, unless something was sent in between, or that entry was forgotten, or the draft was shown with no copy of it stored.
-- If one arrow takes me from an entry that I edited to another entry, the other arrow brings me back, after any lines that it has to cross.
+- An entry keeps the text that was left in it, whether an arrow or a search comes back to it. Apart from `revert`, its edit is lost only by sending something, by forgetting the entry, or by showing the draft after the entry's last copy is dropped.
+- If one arrow goes from an edited entry to another entry, the other arrow comes back, after any lines that it has to cross.
 - An edit changes only the entry that's shown. An entry that hasn't been edited shows its stored text, and so does one after `revert`, and all of them after sending.
 
 **Suggestions**
-- The draft and its suggestion add up to an entry that was stored when the suggestion was chosen, and with no limit, to one that still is. `submit` returns the text without the suggestion.
-- Only `right`, `word_right` and `accept` move a suggestion into the text, and only while it's shown. They add its beginning and nothing else: all of it, or for `word_right` at least some. Outside a search, typing adds just what was typed, at the caret, and the erasing keys only take away text beside the caret.
+- The draft and its suggestion add up to an entry that was stored when the suggestion was chosen, though it may since have been dropped. `submit` returns the text without the suggestion.
+- Only `right`, `word_right` and `accept` move a suggestion into the text, and only while it's shown. `right` and `accept` add all of it, and `word_right` adds some of its beginning.
+- Outside a search, typing adds just what was typed, at the caret, and the erasing keys only take away text beside the caret.
 - An edit that leaves the caret at the end of the draft offers the ending of the newest entry that adds more than whitespace, unless the draft is blank or suggestions are off. Accepting a word goes on with the same entry, while more than whitespace is left of it.
 
 **Searching**
 - A match contains the query, ignoring case, and the part that's marked is the query.
-- A search finds nothing only if the query is empty, or no entry has it. It reads entries with their scratch edits, and covers those that were stored when the prompt left the draft, unless they've been forgotten.
+- A search finds nothing only if the query is empty, or no entry has it. It reads entries with their scratch edits.
 - A changed query shows the newest match, and typing or erasing that changes nothing keeps the match. Stepping either way misses no match, and skips only those that equal a newer entry.
 - Canceling a search shows just what was shown before it began, if nothing was forgotten during it.
 
 **Forgetting,** in each of the three ways
-- It removes every copy of just the entries that the call names, including arrivals, and drops their scratch edits. It reports each of the texts that were still stored once, newest first by its newest copy.
+- It removes every copy of just the entries that the call names, including arrivals, and drops their scratch edits. It reports those that were still stored, once each and newest first.
 - The other entries keep their order and their scratch edits, and the draft keeps its text and caret.
-- A forgotten text isn't among the entries, and no key, `set_text` or later forgetting recalls, finds or suggests it, until it's sent or received again. The same text can still be in the draft, or in another entry's scratch edit.
-- An entry or a match that isn't forgotten stays on screen with its caret. A search stays open with its query, and keeps the entry at which it began, or counts as having begun at the draft if that's forgotten.
-- From a forgotten entry or match, it goes to the next older one that the arrows would show, or else the next newer. Only if there's neither does a browse return to the draft, or a search find nothing.
-- A suggestion whose entry is forgotten is chosen again, even out of sight, from all the entries if the prompt was at the draft, and otherwise without the arrivals and the entries dropped for them. Any other suggestion stays, and if there was none, none appears.
+- A forgotten entry isn't among the entries, and isn't recalled, found or suggested, until it's sent or received again. The same text can still be in the draft, or in another entry's scratch edit.
+- An entry or a match that isn't forgotten stays on screen with its caret. A search stays open with its query, and remembers the entry at which it began. If that one is forgotten, it counts as having begun at the draft.
+- From a forgotten entry or match, the prompt goes to the next older one that the arrows would show, or else the next newer. Only if there's neither does a browse return to the draft, or a search find nothing.
+- A suggestion whose entry is forgotten is chosen again, even out of sight. The choice leaves out dropped entries, and during a browse or a search, arrivals too. Any other suggestion stays, and if there was none, none appears.
 
 **Panics**
 - The caret is never inside a character, and no call panics, short of running out of memory. One thing is checked at run time instead: that a line's width in columns fits in an Int.
@@ -135,7 +138,7 @@ These hold for every history and every call. The laws are in [proved.stet](prove
 
 - Where in a line the caret lands, that a motion never stops inside a grapheme, that `down` moves a line in the draft, and that it leaves the caret on an entry's last line.
 - How much the erasing keys erase, in the text or the query, and that `word_right` accepts exactly one word.
-- That a suggestion waits while the caret is away from the end, and that a dismissed one stays away.
+- Which entry is suggested after an edit in the middle of the draft, that a suggestion waits while the caret is away from the end, and that a dismissed one stays away.
 - That one `cancel` is enough to get from an entry to the draft, and that the draft keeps the column that its caret was aiming for.
 - That a search opens with an empty query, and marks the first match in an entry.
 - Where the caret lands when forgetting moves to another entry, and how long forgetting takes.
@@ -143,6 +146,6 @@ These hold for every history and every call. The laws are in [proved.stet](prove
 
 There are examples of these, and long random sessions are compared with a plain model after every step ([tests/model.tests](tests/model.tests)). The sessions run with and without a limit, and have CR LF, wide characters, accents, joined emoji, flags, and letters whose cases differ in size. The model shares only the `unicode` package with the code. Nothing is proved about the demo, and it doesn't scroll a text that's taller than the screen.
 
-With a million entries, loading took about 0.1 s, a key that scans them all took 10 ms, and a search that finds nothing took 40 ms for each key ([test/large.stet](test/large.stet)). Forgetting one of them took about 0.1 s, all of them 0.2 s, and all of them with a scratch edit on each 0.3 s ([test/large_forgetting.stet](test/large_forgetting.stet)). If a search's only match is forgotten, looking for another adds the time of one key in that search, which was 0.3 s for a million lines of Russian.
+With a million short entries, loading took about 0.1 s, a key that scans them all took 10 ms, and a search that finds nothing took 40 ms for each key ([test/large.stet](test/large.stet)). With entries of about 11 bytes, forgetting one took about 0.1 s, all of them 0.2 s, and all of them with a scratch edit on each 0.3 s ([test/large_forgetting.stet](test/large_forgetting.stet)). If a search's only match is forgotten, looking for another adds the time of one key in that search, which was 0.3 s for a million lines of Russian. Longer entries take longer: at 500 bytes each, forgetting all of a million took over 0.6 s, which misses the half second that it should keep to ([REVIEWS.md](REVIEWS.md)).
 
 With a full history of a million, receiving and recalling 100,000 entries took 0.05 s in all. The first key after a browse during which every entry was replaced took 0.1 s ([test/large_limit.stet](test/large_limit.stet)). Memory was measured by hand, and was the same after 12 million arrivals as after 3 million, whether they came at the draft, during one browse or between scratch edits.
