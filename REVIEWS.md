@@ -38,3 +38,46 @@ README.md or NOTES.md names each of these, so they aren't counted as bugs. Each 
    - With the draft "no", sending "no, thanks" from a search for "thanks" clears the draft.
 6. **Sending privately leaves an older copy.** With "hunter2" in the past, type it and send it privately. Up still shows it.
 7. **Some languages get less.** `delete_word` erases all of "你好世界", and a search for "istanbul" misses "İstanbul".
+
+## 2027-01-07, a second review, at a8a14ce
+
+Two small bugs: a full history slows down with use, and the demo can hide its caret. No wrong answer, lost data or panic was found. The first review's bug is still open.
+
+### What was tried
+- Every Unicode character as an entry, to see which are blank, and searches for 3,016 changes of case, compared with Python's.
+- 1.65 million motions and erasures in random mixes of Hindi, Thai, Khmer, Hangul, emoji, flags and control characters, some from inside a grapheme. Every stop agreed with the graphemes of Python's `regex`.
+- A full history of a million after up to 20 million arrivals, with and without repeats, timed against the same entries freshly loaded.
+- Memory over 1 to 3 million rounds each of sending, searching, random keys, forgetting and entries of mixed sizes, with limits from 0 to 1,000. It grew only when the entries themselves did.
+- The tests and the large scripts as JavaScript, the README's example released as a separate program, the largest limit, and carets far out of range.
+- The demo in a terminal, with pasted tabs and escape codes, wrapped lines and typing ahead.
+
+### Bug: a full history gets slower the longer it's used, if entries repeat
+**Input.** Let entry n be `"echo {n}"`, except that every third takes an earlier number, which mostly makes it a repeat: for `n % 3 == 0` it's `"echo {n - n * 7919 % 1_000_000}"`. Load entries 0 to 999,999 with `max_entries: 1_000_000`, and `receive` the ones after them in order. Press `left`, so that no arrival is still waiting. Then time typing "z" at the empty draft, and in a new search, in a program made by `stet build`.
+
+**Right answer.** About as quick as the same entries just after loading. The ticket says "A full history mustn't make the prompt feel slower, even with a limit of a million", and NOTES.md has that rule.
+
+**What it did.** Typing became five times slower, and each key of a search four times, which is enough to feel. The table has the median of nine presses, in ms. The row for 5 million held in five runs, and the others were run once. With plain `"echo {n}"` nothing slowed. Entries of mixed lengths, or "git status" as every third, slowed by less than twice.
+
+| Arrivals | Typing | A key in a search | The same two, with those `entries()` freshly loaded and no limit |
+|-|-|-|-|
+| none | 5 | 30 | |
+| 1 million | 14 | 47 | 5 and 30 |
+| 5 million | 24 | 63 | 5 and 28 |
+| 20 million | 27 | **115** | 5 and 31 |
+
+### Bug: the demo shows no caret on the space where a line wraps
+**Input.** In a terminal of 80 columns, type 70 a's, a space and 10 b's, and press Left 11 times.
+
+**Right answer.** A caret after the last "a", since that's where typing goes. It's drawn after 10 presses and after 12.
+
+**What it did.** It drew no caret, and the terminal's own was hidden. The package isn't affected, but the README offers the demo as a whole prompt.
+
+### For the owner to decide
+These are in addition to the first review's seven. Each was seen.
+
+1. **A secret can seem to be gone when it isn't.** Both ways follow from rules in NOTES.md.
+   - The past is "login TOKEN". Press up, `delete_word` and cancel. A search for "TOKEN" now finds nothing, but the entry is still stored, and typing "l" suggests "ogin TOKEN".
+   - The past is "hunter2 ", "hunter2", where the first has a space at its end. Type "h" and call `forget_shown()`. It reports "hunter2", and the password stays on screen as the next suggestion.
+2. **A user of the package can't check its proofs.** After `stet add`, which suggests the command, `stet prove deps` failed in two separate programs, once timed at 4.5 minutes. It found no proof of the claim at laws/forgetting.stet:124. `stet add` says that it leaves out proofs/found/. In a copy of the package's own folder all 248 claims are proved, and the README's example can still be released.
+3. **As JavaScript, forgetting misses its half second even with short entries.** Built with `--js` and run in node, test/large_forgetting.stet fails with `TooSlow`, after five tries of 0.62 to 0.87 s. Neither NOTES.md nor README.md says that the times are for native builds, and a chat box may well be on a web page. The 127 tests pass as JavaScript, and so does the limit's case 8.
+4. **A search for "KAPI" misses "kapı",** its lower case in Turkish. The documents name only İ and i. It was the one miss among the changes of case that keep to one character.
