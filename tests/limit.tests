@@ -92,13 +92,62 @@ test "forgetting the arrival that took an entry's place doesn't bring the entry 
   expect prompt.entries() == ["b", "d"] and after(edit prompt, [:cancel, :up, :up, :up]) == "b|"
 }
 
-test "forgetting takes a dropped entry off the screen, and doesn't report it" {
+test "forgetting takes a dropped entry off the screen, and the browse goes on to the next" {
   var prompt = limited(3, ["a", "b", "c"])
   expect after(edit prompt, [:up, :up]) == "b|"
   prompt.receive("d")
   prompt.receive("e")
-  expect prompt.forget_shown() == [] and after(edit prompt, []) == "a|"
+  expect prompt.forget_shown() == ["b"] and after(edit prompt, []) == "a|"
   expect after(edit prompt, [:down]) == "c|" and prompt.entries() == ["c", "d", "e"]
+}
+
+test "forgetting what's shown reports a dropped entry's stored text, without its scratch edit" {
+  var prompt = limited(2, ["login TOKEN", "make"])
+  _ = after(edit prompt, [:up, :up])
+  if each(true, false) { prompt.press(:insert("!")) }
+  prompt.receive("pwd")
+  expect prompt.forget_shown() == ["login TOKEN"] and after(edit prompt, []) == "make|"
+  expect prompt.entries() == ["make", "pwd"]
+}
+
+test "forgetting what's shown reports a search's dropped match, and then nothing" {
+  var prompt = limited(2, ["login TOKEN", "make"])
+  prompt.press(:up)
+  prompt.receive("pwd")
+  expect after(edit prompt, [:search, :insert("token")]) == "login |TOKEN"
+  expect prompt.forget_shown() == ["login TOKEN"]
+  expect prompt.view().mode is :search(status) and status.found is none
+  expect prompt.forget_shown() == []
+}
+
+test "forgetting what's shown reports the suggestion's dropped entry" {
+  var prompt = limited(2, ["login TOKEN", "make"])
+  expect after(edit prompt, [:insert("l")]) == "l|[ogin TOKEN]"
+  prompt.receive("pwd")
+  if each(true, false) { expect after(edit prompt, [:left, :end]) == "l|[ogin TOKEN]" }
+  expect prompt.forget_shown() == ["login TOKEN"] and after(edit prompt, []) == "l|"
+}
+
+test "forgetting what's shown reports a dropped entry just once, if it has arrived again" {
+  var prompt = limited(2, ["login TOKEN", "make"])
+  _ = after(edit prompt, [:up, :up])
+  prompt.receive("pwd")
+  prompt.receive("login TOKEN")
+  expect prompt.forget_shown() == ["login TOKEN"] and after(edit prompt, []) == "make|"
+  expect prompt.entries() == ["pwd"]
+}
+
+test "the other two ways to forget take a dropped entry off the screen, and don't report it" {
+  var prompt = limited(2, ["login TOKEN", "make"])
+  _ = after(edit prompt, [:up, :up])
+  prompt.receive("pwd")
+  report = if each(true, false) {
+    prompt.forget("login TOKEN")
+  } else {
+    prompt.forget_containing("TOKEN")
+  }
+
+  expect report == [] and after(edit prompt, []) == "make|"
 }
 
 test "a suggestion outlasts its dropped entry, until the draft is edited or it's forgotten" {
