@@ -26,7 +26,8 @@ spec fn goes(prompt: Prompt, way: Way, stored: Text) -> Bool {
   }
 }
 
-// Every copy of those entries goes and is reported, and the others stay in their order.
+// Every copy of those entries goes, and the others stay in their order. What was shown is reported
+// even if it had been dropped, and the other ways report just what was stored.
 pub fn forget_and_report(edit prompt: Prompt, way: Way) -> List<Text> {
   spec before = old prompt
 
@@ -34,9 +35,26 @@ pub fn forget_and_report(edit prompt: Prompt, way: Way) -> List<Text> {
     cases way
   }
 
-  claim is_report_of(result, before.entries().filter(entry => goes(before, way, entry)))
+  claim if way is :shown {
+    result.size <= 1 and every text: Text { result.has(text) == goes(before, way, text) }
+  } else {
+    is_report_of(result, before.entries().filter(entry => goes(before, way, entry)))
+  }
 
   forget(edit prompt, way)
+}
+
+// Forgetting what's shown does nothing behind the program's back. If it reports nothing, nothing
+// has changed, and it reports any entry that has left the entries, the screen or the suggestion.
+pub fn forget_shown_and_tell(edit prompt: Prompt, text: Text) -> List<Text> {
+  spec before = old prompt
+
+  claim if result.is_empty() { identical(prompt, before) }
+  claim if before.stored().has(text) and not prompt.stored().has(text) { result.has(text) }
+  claim if shown_entry(before) == text and shown_entry(prompt) != text { result.has(text) }
+  claim if suggests(before, text) and not suggests(prompt, text) { result.has(text) }
+
+  prompt.forget_shown()
 }
 
 // Their scratch edits go with them. The draft and every other entry's scratch edit stay.

@@ -309,7 +309,8 @@ fn Model.forget_shown(edit self) -> List<Text> {
     :draft => if view.suggestion == "" { none } else { view.text + view.suggestion }
   }
 
-  @forget(entry => entry == shown)
+  _ = @forget(entry => entry == shown)
+  if shown is some(entry) { [entry] } else { [] }
 }
 
 fn random_text(edit rng: random.Rng, pieces: [Text], max_size: Int) -> Text {
