@@ -18,6 +18,7 @@
 11. What I send privately is never added to the entries.
 12. The entries that I get to save are never more than the limit.
 13. An entry is dropped only to make room, it's always the oldest, and the others keep their order.
+14. When I forget what's shown and an entry goes, my program is told that entry's text.
 
 ## Other rules
 - Blank entries aren't stored, wherever they come from, and zero-width spaces and joiners count as blank. Others are stored exactly, including repeats.
@@ -53,5 +54,5 @@
 - A dropped entry leaves the entries to save at once. A browse or a search that's in progress, and a search that's opened from that browse, still have it until the prompt is back at the draft.
 - A suggestion that's already chosen stays when its entry is dropped, and can be accepted, whole or word by word. No new one comes from a dropped entry, even when forgetting chooses it during a browse.
 - A scratch edit goes once the prompt is at the draft with no copy of its entry stored. So it follows a repeat that takes its entry's place.
-- Forgetting makes room, and brings no dropped entry back. It also takes a dropped entry out of a browse, a search or a suggestion that still has it, but reports only texts that were still stored.
+- Forgetting makes room, and brings no dropped entry back. It also takes a dropped entry out of a browse, a search or a suggestion that still has it. Forgetting what's shown reports that entry's stored text, dropped or not, and the other two ways report only texts that were still stored.
 - A full history doesn't make the prompt feel slower, even with a limit of a million, and memory doesn't keep growing as entries are dropped, even during a browse.

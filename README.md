@@ -39,7 +39,7 @@ fn main() {
 | `submit()` | Returns the text that's shown, and stores it unless it's blank. In a search that has found nothing, it closes the search and returns none. |
 | `submit_privately()` | Does the same, but stores nothing. An older copy of the text stays where it is. |
 | `receive(entry)` | Stores an entry from another session. |
-| `forget_shown()` | Forgets the recalled entry, a search's match, or the entry that the visible suggestion comes from. Bind it to a key. It does nothing at a draft with no visible suggestion, or in a search that has found nothing. |
+| `forget_shown()` | Forgets the recalled entry, a search's match, or the entry that the visible suggestion comes from, and returns its stored text. Bind it to a key. It does nothing at a draft with no visible suggestion, or in a search that has found nothing. |
 | `forget(entry)` | Forgets the entry with exactly this text, as when another session has forgotten it. |
 | `forget_containing(part)` | Forgets every entry that contains this text, such as a leaked token. Case matters, and a blank text forgets nothing. |
 | `set_text(text, caret)` | Replaces what's shown, for a saved draft, a click or a text box that does its own editing. It fails if the caret is outside the text or inside a character. |
@@ -74,7 +74,7 @@ An entry that isn't forgotten stays on screen. From one that is, a browse or a s
 
 A dropped entry leaves `entries()` at once, but nothing changes under the user's hands. A browse or a search that's in progress keeps it until the prompt is back at the draft, and a suggestion that's already chosen stays until the draft is edited. Forgetting takes it from those too.
 
-**Forgetting reports only entries that are still stored, so a history that you saved earlier may still have a dropped one.** To be sure that a secret is gone, replace what you saved with `entries()`, or search it yourself, even if the report is empty. Pass the call on to your other sessions too, since they may still have it. Forgetting makes room, and brings no dropped entry back.
+`forget_shown` reports the entry that it forgot, dropped or not. **But `forget` and `forget_containing` report only entries that are still stored, so a history that you saved earlier may still have a dropped one.** To be sure that a secret is gone, replace what you saved with `entries()`, or search it yourself, even if the report is empty. Pass those two calls on to your other sessions too, since they may still have it. Forgetting makes room, and brings no dropped entry back.
 
 ## Limits
 
@@ -124,7 +124,8 @@ In all of them, a browse or a search covers the entries that were stored when th
 - Canceling a search shows just what was shown before it began, if nothing was forgotten during it.
 
 **Forgetting,** in each of the three ways
-- It removes every copy of just the entries that the call names, including arrivals, and drops their scratch edits. It reports those that were still stored, once each and newest first.
+- It removes every copy of just the entries that the call names, including arrivals, and drops their scratch edits. `forget` and `forget_containing` report those that were still stored, once each and newest first.
+- `forget_shown` reports just the stored text of the entry that was shown, even if it had been dropped. If it reports nothing, it has changed nothing.
 - The other entries keep their order and their scratch edits, and the draft keeps its text and caret.
 - A forgotten entry isn't among the entries, and isn't recalled, found or suggested, until it's sent or received again. The same text can still be in the draft, or in another entry's scratch edit.
 - An entry or a match that isn't forgotten stays on screen with its caret. A search stays open with its query, and remembers the entry at which it began. If that one is forgotten, it counts as having begun at the draft.

@@ -262,26 +262,29 @@ pub fn Prompt.submit_privately(edit self) -> Text? {
 }
 
 // Forgets the recalled entry, a search's match, or the entry that the visible suggestion comes
-// from. It does nothing at a draft with no visible suggestion, or in a search that has found
-// nothing.
+// from, and returns its stored text, even if it had been dropped. It does nothing at a draft with
+// no visible suggestion, or in a search that has found nothing.
 //
-// Each way to forget removes every copy of an entry, and its scratch edit. It returns the stored
-// texts that it forgot, once each and newest first, for the caller to erase from what it has saved.
+// Each way to forget removes every copy of an entry, and its scratch edit. It returns texts once
+// each and newest first, for the caller to erase from what it has saved.
 pub fn Prompt.forget_shown(edit self) -> List<Text> {
   claim never panics
 
   entry = @editor.entry_in_sight() else return []
-  @forget(entry)
+  _ = @forget(entry)
+  [entry]
 }
 
 // Forgets the entry whose stored text is exactly this, as when another session has forgotten it.
+// One that had been dropped is forgotten too, but isn't returned.
 pub fn Prompt.forget(edit self, entry: Str) -> List<Text> {
   claim never panics
 
   @forget_matching(:exactly(entry))
 }
 
-// Forgets every entry whose stored text contains this, in the same case, unless it's blank.
+// Forgets every entry whose stored text contains this, in the same case, unless it's blank. As
+// with `forget`, only those that were still stored are returned.
 pub fn Prompt.forget_containing(edit self, part: Str) -> List<Text> {
   claim never panics
 
