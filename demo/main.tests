@@ -1,3 +1,5 @@
+import random
+
 fn frame_after(keys: Str, size: (Int, Int)) -> tui.Frame {
   var prompt = Prompt.new(past), session = ui.Session.new(size)
   session.send_keys(keys)
@@ -47,4 +49,42 @@ test "the caret is drawn on the space where a line wraps" {
   expect rows.join("").count("|") == 1
   if presses == 11 { expect rows[0].starts_with("a".repeat(70) + "|") }
   expect rows.size == 2 and rows[1].replace("|", "").starts_with("b".repeat(10))
+}
+
+// Besides letters, these are places where a row can end, and characters that take no room.
+const pieces: List<Text> = [
+  "a",
+  "bbbbb",
+  "日",
+  "-",
+  " ",
+  "   ",
+  "\t",
+  "\n",
+  "\u{a0}",
+  "\u{3000}",
+  "\u{2028}",
+  "\u{200b}",
+  "\u{200e}",
+  " \u{301}",
+]
+
+fn ink(text: Str) -> List<Char> { text.char_list().filter(c => "ab日-".contains("{c}")) }
+
+test "any text has one caret at any width, with the right letters on each side" (seed: Int) {
+  var rng = random.new(seed)
+  whole = List.filled_by(rng.below(12), _ => pieces[rng.below(pieces.size)]).join("")
+  columns = 10 + rng.below(10)
+  var caret = 0
+  for grapheme in unicode.graphemes(whole + "\n") {
+    (left, right) = (whole[..caret], whole[caret..])
+    for view in [View { text: whole, caret }, View { text: left, caret, suggestion: right }] {
+      var session = ui.Session.new((columns, 60))
+      frame = session.render((edit provider) => with ui.View = edit provider { draw(view) })
+      sides = marked_rows(frame).join("").split('|').map(side => ink(side))
+      expect sides == [ink(left), ink(right)]
+    }
+
+    caret += grapheme.size
+  }
 }
