@@ -94,11 +94,28 @@ fn runs(view: View) -> List<Run> {
       underline: found is some(span) and span.start <= at < span.end,
     }
 
-    runs.push(Run { text: grapheme.replace("\n", "\u{a0}\n"), style })
+    if style.reverse {
+      (block, rest) = under_the_caret(grapheme)
+      runs.push(Run { text: block, style })
+      runs.push(Run { text: rest, style: Style { ..style, reverse: false } })
+    } else {
+      runs.push(Run { text: grapheme.replace("\n", "\u{a0}\n"), style })
+    }
+
     at += grapheme.size
   }
 
   runs
+}
+
+// Returns the caret's block, and what's drawn after it. Any space is trimmed where a line wraps, so
+// no-break ones take its place, and a zero-width one lets the line still wrap there. A line break,
+// a tab or an invisible character may get no cell, so the caret has its own in front of it.
+fn under_the_caret(grapheme: Str) -> (Text, Text) {
+  width = unicode.display_width(grapheme)
+  if width == 0 or grapheme is "\u{2028}" | "\u{2029}" { return ("\u{a0}", grapheme) }
+  if grapheme.is_blank() { return ("\u{a0}", "\u{a0}".repeat(width - 1) + "\u{200b}") }
+  (grapheme.replace(" ", "\u{a0}"), "")
 }
 
 fn screen(edit prompt: Prompt) {

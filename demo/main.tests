@@ -51,6 +51,11 @@ test "the caret is drawn on the space where a line wraps" {
   expect rows.size == 2 and rows[1].replace("|", "").starts_with("b".repeat(10))
 }
 
+test "the caret isn't split in two on a wide space in a row's last column" {
+  rows = marked_rows(frame_after("a".repeat(77) + "\u{3000}b\u{1b}[D\u{1b}[D", (80, 12)))
+  expect rows[0] == "a".repeat(77) + "| " and rows.join("").count("|") == 1
+}
+
 // Besides letters, these are places where a row can end, and characters that take no room.
 const pieces: List<Text> = [
   "a",
