@@ -56,4 +56,5 @@
 - A scratch edit goes once the prompt is at the draft with no copy of its entry stored. So it follows a repeat that takes its entry's place.
 - Forgetting makes room, and brings no dropped entry back. It also takes a dropped entry out of a browse, a search or a suggestion that still has it. Forgetting what's shown reports that entry's stored text, dropped or not, and the other two ways report only texts that were still stored.
 - A full history doesn't make the prompt feel slower, even with a limit of a million, and memory doesn't keep growing as entries are dropped, even during a browse.
+- After any number of arrivals, typing or a key in a search takes less than twice as long as with the same entries freshly loaded, and no key or arrival pauses to make that so. Forgetting a large share of the entries along the way can slow typing by more.
 - The demo draws one caret wherever it is in the text, even where a line wraps. After a word that fills its row, the word or the caret moves to the next row.

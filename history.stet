@@ -2,6 +2,7 @@
 // only changes when older ones are removed.
 
 import ./pattern { Pattern }
+import ./spares { Spares }
 
 pub type History {
   queue: Deque<Text> = Deque(),
@@ -51,30 +52,34 @@ pub fn History.add(edit self, take text: Text) {
   @queue.push_back(text)
 }
 
-// Removes this many entries from the start, in time that's in proportion to their number.
-pub fn History.remove_oldest(edit self, count: Size) {
+// Removes this many entries from the start, in time that's in proportion to their number. Their
+// memory goes to the spares.
+pub fn History.remove_oldest(edit self, count: Size, edit spares: Spares) {
   proved require count <= @size()
   claim @entries() == (old self).entries()[count..]
 
   // From about here, one pass over the index is quicker than looking up each text.
   if count <= @size() / 8 {
-    for _ in 0..count { @remove_first() }
+    for _ in 0..count { spares.keep(@remove_first()) }
     return
   }
 
   first = @first_serial
   @last_serials.retain((_, serial) => serial -% first >= count)
-  for _ in 0..count { @queue.pop_front() }
+  for _ in 0..count {
+    spares.keep(@queue.pop_front() else panic("there are that many"))
+  }
+
   @first_serial = first +% u64(count)
 }
 
-fn History.remove_first(edit self) {
+fn History.remove_first(edit self) -> Text {
   proved require @size() > 0
   claim @entries() == (old self).entries()[1..]
 
   if @is_newest_copy(0) { @last_serials.swap_remove(@queue[0]) }
-  @queue.pop_front()
   @first_serial = @first_serial +% 1
+  @queue.pop_front() else panic("there's an entry")
 }
 
 // Removes the entries that match, and returns them from oldest to newest. The index is renumbered

@@ -42,7 +42,8 @@ test "removing the oldest leaves their newer copies, and the rest are still foun
   for text in texts { history.add(text) }
 
   count = each(0..=24)
-  history.remove_oldest(count)
+  var spares = Spares.new()
+  history.remove_oldest(count, edit spares)
   history.add("new")
   var kept = texts[count..] + ["new"]
   if each(true, false) {

@@ -10,6 +10,7 @@ import ./editor { Editor }
 import ./field { Field, column_after }
 import ./history { History }
 import ./pattern { Pattern }
+import ./spares { Spares }
 
 // What a key means. The caller chooses which keys and modifiers stand for each.
 //
@@ -97,6 +98,8 @@ pub type Prompt {
   // how many there are.
   internal readonly dropped: Size = 0,
   internal readonly editor: Editor,
+  // Every entry is copied in by way of these, so that a full history stays quick to scan.
+  spares: Spares,
 }
   claim @editor.fits(@history.entries())
   claim @dropped <= @history.size()
@@ -119,15 +122,15 @@ pub fn Prompt.new(past: [Text], options: Options = Options {}) -> Prompt {
   claim result.view() == View { text: "", caret: 0 }
   claim identical(result.editor, Editor.new(options)) and result.editor.options == options
 
-  var history = History.new()
+  var history = History.new(), spares = Spares.new()
   for at, entry in past {
     invariant history.entries() == newest(past[..at].filter(text => not text.is_blank()), options)
 
-    if not entry.is_blank() { history.add(entry) }
-    if not options.has_room_for(history.size()) { history.remove_oldest(1) }
+    if not entry.is_blank() { history.add(spares.copy_of(entry)) }
+    if not options.has_room_for(history.size()) { history.remove_oldest(1, edit spares) }
   }
 
-  Prompt { history, editor: Editor.new(options) }
+  Prompt { history, editor: Editor.new(options), spares }
 }
 
 pub fn Prompt.view(self) -> View {
@@ -189,7 +192,7 @@ pub fn Prompt.receive(edit self, entry: Str) {
   if @dropped > 0 and @editor.is_at_draft() { @catch_up() }
 
   is_full = not @editor.options.has_room_for(@history.size() - @dropped + @arrivals.size + 1)
-  @arrivals.push_back(entry)
+  @arrivals.push_back(@spares.copy_of(entry))
   if is_full {
     if @dropped < @history.size() { @dropped += 1 } else { @arrivals.pop_front() }
   }
@@ -409,10 +412,11 @@ fn Prompt.catch_up(edit self) {
   }
 
   edited = @editor.edited_among_oldest(@history, @dropped)
-  @history.remove_oldest(replace(edit @dropped, 0))
+  @history.remove_oldest(replace(edit @dropped, 0), edit @spares)
   arrivals = replace(edit @arrivals, Deque()).into_list()
-  for at, entry in arrivals {
-    invariant @history.entries() == (old @history).entries()[old @dropped..] + arrivals[..at]
+  for at, entry in take arrivals {
+    invariant @history.entries()
+      == (old @history).entries()[old @dropped..] + (old @arrivals).items()[..at]
 
     @history.add(entry)
   }
