@@ -83,7 +83,7 @@ A dropped entry leaves `entries()` at once, but nothing changes under the user's
 
 ## What's proved
 
-These hold for every history and every call. The laws are in [proved.stet](proved.stet) and [laws/](laws/). They take Stet's `unicode` package as right, including what "ignoring case" means.
+These hold for every history and every call. The laws are in [proved.stet](proved.stet) and [laws/](laws/). They take Stet's `unicode` package as right, including what "ignoring case" means. To check them from your own program, run `stet prove deps`, which takes about three minutes on four cores ([slow/prove_as_a_user.sh](slow/prove_as_a_user.sh)).
 
 In all of them, a browse or a search covers the entries that were stored when the prompt left the draft, apart from any that have been forgotten. It leaves out later arrivals, and keeps the entries that were dropped for them.
 

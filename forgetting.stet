@@ -15,6 +15,9 @@ pub fn Editor.entry_in_sight(self) -> Text? {
 pub fn Editor.step_off(edit self, history: History, pattern: Pattern) {
   proved require @fits(history.entries())
   claim @fits_unnumbered(history.entries().filter(entry => not pattern.matches(entry)))
+  claim if old @search is none and old @recalled is some(from) and pattern.matches(from.stored) {
+    @search is none and (old self).goes_on_to(history, pattern, from, @recalled?.stored)
+  }
 
   if @search is some(search) and search.hit is some(hit) and pattern.matches(hit.recalled.stored) {
     @search = @search_beside(history, pattern, search.query, hit.recalled.position)
@@ -70,12 +73,40 @@ pub fn Editor.renumber(edit self, history: History) {
   }
 }
 
+// Whether `next` is the first entry that the arrows would show and that isn't forgotten, trying the
+// older ones before the newer. It's none if there's no such entry.
+pub spec fn Editor.goes_on_to(
+  self,
+  history: History,
+  pattern: Pattern,
+  from: Recalled,
+  next: Text?,
+) -> Bool {
+  opaque
+  (if next is some(stored) {
+    history.entries().has(stored)
+      and not pattern.matches(stored)
+      and @is_offered(stored, from.is_filtered)
+  } else {
+    true
+  })
+    and every other, entry in history.entries() {
+      pattern.matches(entry)
+        or not @is_offered(entry, from.is_filtered)
+        or history.is_repeated(other)
+        or (next is some(stored) and comes_first(from.position, history.position_of(stored), other))
+    }
+}
+
 // Returns where a browse goes from a forgotten entry, with the caret where that arrow leaves it.
 fn Editor.entry_beside(self, history: History, pattern: Pattern, from: Recalled) -> Recalled? {
-  proved require from.position < history.entries().size
+  proved require history.entries().get(from.position) == from.stored
+  proved require pattern.matches(from.stored)
   claim if result is some(next) {
     @is_current(next, history.entries()) and not pattern.matches(next.stored)
   }
+
+  claim @goes_on_to(history, pattern, from, result?.stored)
 
   position = try history.find_beside(from.position, entry => {
     not pattern.matches(entry) and @is_offered(entry, from.is_filtered)

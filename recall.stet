@@ -318,6 +318,13 @@ internal fn Prompt.forget_matching(edit self, pattern: Pattern) -> List<Text> {
         and @editor.text_for(entry) == entry)
   }
 
+  claim if old @editor.search is none
+      and old @editor.recalled is some(from)
+      and pattern.matches(from.stored) {
+    @editor.search is none
+      and (old @editor).goes_on_to(old @history, pattern, from, @editor.recalled?.stored)
+  }
+
   was_at_draft = @editor.is_at_draft()
   needs_suggestion = @editor.suggests_from(pattern)
   @editor.step_off(@history, pattern)

@@ -1,7 +1,7 @@
 #!/bin/sh
 # Adds the package to a new program, as the README says, and proves its claims there. A user gets
-# none of proofs/found/, and only the ordinary search, so this can fail when `stet prove --thorough`
-# passes. It takes some minutes, so run it by hand after a change to the code or the laws.
+# none of proofs/found/, so this can fail when `stet prove --thorough` passes here. It takes some
+# minutes, so run it by hand after a change to the code or the laws.
 set -eu
 
 package=$(cd "$(dirname "$0")/.." && pwd)
