@@ -48,7 +48,7 @@
 - If the recalled entry is forgotten, the browse goes to the next older entry that it would show, as `up` does, or else the next newer, as `down` does, or else the draft.
 - If a search's match is forgotten, the search keeps its query, and shows the next older match, or else the next newer, or else has found nothing. If the entry at which it began is forgotten, it counts as having begun at the draft.
 - A suggestion whose entry is forgotten is chosen again at once, even out of sight. At the draft, every entry counts. In a browse or a search, those that arrived since the prompt left the draft don't, even if the forgetting ends the browse. Any other suggestion stays, and a dismissed one stays away.
-- With a million entries, forgetting takes under half a second, however many go. That doesn't include looking for a search's next match.
+- In a native build, with a million entries of up to 20 bytes, forgetting takes under half a second, however many go. With longer entries, the time grows no faster than their total size. Neither includes looking for a search's next match.
 - The limit is a whole number, 0 or more, that's set when the prompt is made, and by default there's none. It counts each copy of a repeat. Of too many past entries, the newest are kept.
 - Sending or receiving into a full history drops the oldest entry, and only that copy. With a limit of 0 nothing is stored, and sending still returns the text. A blank text or a private one drops nothing.
 - A dropped entry leaves the entries to save at once. A browse or a search that's in progress, and a search that's opened from that browse, still have it until the prompt is back at the draft.

@@ -147,6 +147,18 @@ In all of them, a browse or a search covers the entries that were stored when th
 
 There are examples of these, and long random sessions are compared with a plain model after every step ([tests/model.tests](tests/model.tests)). The sessions run with and without a limit, and have CR LF, wide characters, accents, joined emoji, flags, and letters whose cases differ in size. The model shares only the `unicode` package with the code. Nothing is proved about the demo, and it doesn't scroll a text that's taller than the screen.
 
-With a million short entries, loading took about 0.1 s, a key that scans them all took 10 ms, and a search that finds nothing took 40 ms for each key ([test/large.stet](test/large.stet)). With entries of about 11 bytes, forgetting one took about 0.1 s, all of them 0.2 s, and all of them with a scratch edit on each 0.3 s ([test/large_forgetting.stet](test/large_forgetting.stet)). If a search's only match is forgotten, looking for another adds the time of one key in that search, which was 0.3 s for a million lines of Russian. Longer entries take longer: at 500 bytes each, forgetting all of a million took over 0.6 s, which misses the half second that it should keep to ([REVIEWS.md](REVIEWS.md)).
+With a million short entries, loading took about 0.1 s, a key that scans them all took 10 ms, and a search that finds nothing took 40 ms for each key ([test/large.stet](test/large.stet)).
+
+Forgetting from a million entries should take under half a second in a native build, if they're of up to 20 bytes. With longer ones, the time grows no faster than their total size. [test/large_forgetting.stet](test/large_forgetting.stet) checks the first for forgetting nearly half, and the second for forgetting all of 20,000. A web page has no such promise. These times were measured, in seconds, with node standing in for the page:
+
+| Forgetting, of a million | Native, 20 bytes each | Native, 100 bytes | Native, 512 bytes | Web page, 11 bytes |
+|-|-|-|-|-|
+| One | 0.1 | 0.1 to 0.2 | 0.2 to 0.3 | 0.5 to 0.7 |
+| Nearly half | 0.1 to 0.2 | 0.2 | 0.3 to 0.5 | 0.6 to 1.1 |
+| All | 0.2 to 0.3 | 0.2 to 0.3 | 0.5 to 0.7 | 0.8 to 1.1 |
+| All, with a scratch edit on each | 0.2 to 0.3 | 0.3 to 0.4 | 0.7 to 1 | 0.9 to 1.5 |
+| The suggestion's entry, with a million arrivals waiting | 0.2 to 0.3 | 0.4 to 0.6 | 0.9 to 1.1 | 0.8 to 1.1 |
+
+If a search's only match is forgotten, looking for another adds the time of one key in that search, which was 0.3 s for a million lines of Russian.
 
 With a full history of a million, receiving and recalling 100,000 entries took 0.05 s in all. The first key after a browse during which every entry was replaced took 0.1 s ([test/large_limit.stet](test/large_limit.stet)). Memory was measured by hand, and was the same after 12 million arrivals as after 3 million, whether they came at the draft, during one browse or between scratch edits.

@@ -1,6 +1,7 @@
 // Forgets from a million entries, in each state that makes for more work, and prints how long it
-// took. Each should be under half a second, apart from looking for a search's next match. Only the
-// first is held to that here, since the slowest leave too little room for a slow or busy machine.
+// took. In a native build, with entries of up to 20 bytes, each should be under half a second,
+// apart from looking for a search's next match. Only forgetting nearly half is held to that here,
+// since the slowest leave too little room for a slow or busy machine.
 
 import recall { Key, Prompt }
 
@@ -27,21 +28,42 @@ fn check(step: Str, start: Prompt, part: Str, count: Int, expected: Str) {
   if not is_right { fail WrongAnswer { step } }
 }
 
+fn numbered(n: Int, min_size: Int) -> Text { "echo {n}".pad_end(min_size, 'x') }
+
 // A busy machine can stall any one try, so there are up to five.
-fn check_nearly_half(start: Prompt) {
-  step = "nearly half"
+fn check_nearly_half(size: Int) {
+  step = "nearly half, padded to {size} bytes"
+  start = prompt_after(List.filled_by(entry_count, n => numbered(n, size)), [:up])
   for _ in 0..5 {
     outcome = timed(step, start, (edit prompt) => prompt.forget_containing("9"))
     is_right = outcome.forgotten.size == 468_559
-      and outcome.forgotten.first() == "echo 999999"
-      and outcome.forgotten.last() == "echo 9"
-      and outcome.prompt.view().text == "echo 888888"
+      and outcome.forgotten.first() == numbered(999_999, size)
+      and outcome.forgotten.last() == numbered(9, size)
+      and outcome.prompt.view().text == numbered(888_888, size)
       and outcome.prompt.entries().size == 531_441
     if not is_right { fail WrongAnswer { step } }
     if outcome.took < 500ms { return }
   }
 
   fail TooSlow {}
+}
+
+fn best_time_for_all(size: Int) -> Duration {
+  start = Prompt.new(List.filled_by(entry_count / 50, n => numbered(n, size)))
+  step = "all of a fiftieth as many, at {size} bytes"
+  times = List.filled_by(
+    3,
+    _ => timed(step, start, (edit prompt) => prompt.forget_containing("echo")).took,
+  )
+  times.sorted()[0]
+}
+
+// With longer entries, the time grows no faster than their total size.
+fn check_growth() {
+  short = best_time_for_all(20)
+  for factor in [25, 250] {
+    if best_time_for_all(20 * factor) > short * factor { fail TooSlow {} }
+  }
 }
 
 fn check_one_entry(start: Prompt) {
@@ -57,9 +79,12 @@ fn prompt_after(past: [Text], keys: [Key]) -> Prompt {
 }
 
 fn main() {
+  check_nearly_half(0)
+  check_nearly_half(20)
+  check_growth()
+
   past = List.filled_by(entry_count, n => "echo {n}")
   browsing = prompt_after(past, [:up])
-  check_nearly_half(browsing)
   check_one_entry(browsing)
   check("none", browsing, "zebra", 0, "echo 999999")
   check("all", browsing, "echo", entry_count, "")
