@@ -1,8 +1,7 @@
 # Notes
 
 ## Open questions about the spec
-- **Should a suggestion vanish as soon as its entry is dropped?** Rule 1 says that it waits with the draft, and rule 6 that it's the rest of a real entry. For now it stays until the draft's text is edited, since a dropped entry is only ruled out "the next time", and an arrival mustn't change what a key is about to accept. So in rule 6, a real entry is one that was stored when the suggestion was chosen.
-- **Should a scratch edit outlast its dropped entry, in case that text arrives again?** Rule 7 doesn't name dropping. For now the edit goes, and the arrival counts as a new entry, since keeping such edits would make memory grow without end.
+None.
 
 ## Rules that must always hold
 1. When I come back to the bottom, my draft is exactly as I left it. Only its suggestion can differ, if that entry was forgotten.
@@ -10,8 +9,8 @@
 3. The up arrow only takes me into the history from the first line.
 4. Entries from other sessions never shift what I'm browsing.
 5. Browsing shows me every entry that matches, newest first, and none of them twice. One that's just my draft again counts as shown, unless I edited it.
-6. A suggestion is the rest of a real entry, and it's never sent unless I accept it.
-7. An entry that I edited and left is as I left it when I come back, until it's forgotten or I send something, even privately or a blank line.
+6. A suggestion is the rest of an entry that was stored when it was chosen, and it's never sent unless I accept it. If that entry is dropped, the suggestion stays until I edit the draft.
+7. An entry that I edited and left is as I left it when I come back, until it's forgotten, or I send something, even privately or a blank line, or the prompt is at the draft with no copy of it stored.
 8. What a search finds has my query in it, and a search misses no entry that does.
 9. Once an entry is forgotten, no arrow, search, suggestion, revert or cancel brings it back, and it isn't among the entries to save, unless it's sent or received again.
 10. Forgetting leaves every other entry in its order, with its scratch edit, and leaves my draft's text and caret exactly as they were.
@@ -52,8 +51,8 @@
 - The limit is a whole number, 0 or more, that's set when the prompt is made, and by default there's none. It counts each copy of a repeat. Of too many past entries, the newest are kept.
 - Sending or receiving into a full history drops the oldest entry, and only that copy. With a limit of 0 nothing is stored, and sending still returns the text. A blank text or a private one drops nothing.
 - A dropped entry leaves the entries to save at once. A browse or a search that's in progress, and a search that's opened from that browse, still have it until the prompt is back at the draft.
-- A suggestion that's already chosen stays when its entry is dropped, and can be accepted, whole or word by word. No new one comes from a dropped entry, even when forgetting chooses it during a browse.
-- A scratch edit goes once the prompt is at the draft with no copy of its entry stored. So it follows a repeat that takes its entry's place.
+- A suggestion that has outlasted its dropped entry can still be accepted, whole or word by word. No new one comes from a dropped entry, even when forgetting chooses it during a browse.
+- A scratch edit follows a repeat that takes its dropped entry's place. Once the edit has gone, the same text arrives as a new entry.
 - Forgetting makes room, and brings no dropped entry back. It also takes a dropped entry out of a browse, a search or a suggestion that still has it. Forgetting what's shown reports that entry's stored text, dropped or not, and the other two ways report only texts that were still stored.
 - A full history doesn't make the prompt feel slower, even with a limit of a million, and memory doesn't keep growing as entries are dropped, even during a browse.
 - After any number of arrivals, typing or a key in a search takes less than twice as long as with the same entries freshly loaded, and no key or arrival pauses to make that so. Forgetting a large share of the entries along the way can slow typing by more.
