@@ -143,9 +143,9 @@ In all of them, a browse or a search covers the entries that were stored when th
 - That one `cancel` is enough to get from an entry to the draft, and that the draft keeps the column that its caret was aiming for.
 - That a search opens with an empty query, and marks the first match in an entry.
 - Where the caret lands when forgetting moves to another entry, and how long forgetting takes.
-- That a scratch edit does go with its entry's last copy, and how long dropping takes.
+- That a scratch edit does go with its entry's last copy, how long dropping takes, and that a full history stays quick.
 
-There are examples of these, and long random sessions are compared with a plain model after every step ([tests/model.tests](tests/model.tests)). The sessions run with and without a limit, and have CR LF, wide characters, accents, joined emoji, flags, and letters whose cases differ in size. The model shares only the `unicode` package with the code. Nothing is proved about the demo, and it doesn't scroll a text that's taller than the screen.
+There are examples of these, and long random sessions are compared with a plain model after every step ([tests/model.tests](tests/model.tests)). The sessions run with and without a limit, and have CR LF, wide characters, accents, joined emoji, flags, and letters whose cases differ in size. The model shares only the `unicode` package with the code. Nothing is proved about the demo. Its caret is tested on random texts and widths, and it doesn't scroll a text that's taller than the screen.
 
 With a million short entries, loading took about 0.1 s, a key that scans them all took 10 ms, and a search that finds nothing took 40 ms for each key ([test/large.stet](test/large.stet)).
 
@@ -162,3 +162,5 @@ Forgetting from a million entries should take under half a second in a native bu
 If a search's only match is forgotten, looking for another adds the time of one key in that search, which was 0.3 s for a million lines of Russian.
 
 With a full history of a million, receiving and recalling 100,000 entries took 0.05 s in all. The first key after a browse during which every entry was replaced took 0.1 s ([test/large_limit.stet](test/large_limit.stet)). Memory was measured by hand, and was the same after 12 million arrivals as after 3 million, whether they came at the draft, during one browse or between scratch edits.
+
+After 20 million arrivals, about a third of them repeats, typing and a key in a search were as quick as with the same entries freshly loaded ([test/large_use.stet](test/large_use.stet)). With longer or mixed entries, or arrivals during browses, they took up to 1.3 times as long ([slow/long_use.stet](slow/long_use.stet)). That's because new entries reuse the memory of dropped ones, of which a prompt keeps up to 1 MB for each of 32 sizes. Forgotten entries' memory isn't reused in that way: after 20 calls that each forgot several percent of a million, typing took about 2.5 times as long as when fresh, or 16 to 20 ms.
