@@ -151,6 +151,7 @@ fn Editor.search_beside(
       or not @is_stop(history, query, passed)
   }
 
+  // This is the newer direction.
   prove every passed in from + 1..(found else history.entries().size) {
     pattern.matches(history.entries()[passed]) or not @is_stop(history, query, passed)
   }

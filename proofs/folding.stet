@@ -38,6 +38,8 @@ proof fn folding_keeps_count(text: [u8]) {
 
   // On both sides, char_count is the number of characters that the bytes decode to.
   utf8_chars_size(unicode.folded(text))
+
+  // This is the unfolded side.
   utf8_chars_size(text)
 }
 
