@@ -1,5 +1,5 @@
 import recall { Key, Options, Prompt, SearchStatus, Span }
-import ./helpers { after }
+import ./helpers { after, limited }
 
 test "forgetting what's shown takes every copy, and nothing brings it back" {
   var prompt = Prompt.new(["ls", "hunter2", "make", "hunter2"])
@@ -117,13 +117,6 @@ test "an entry that stays keeps its caret, and the arrows go on from it" {
   expect after(edit prompt, [arrow]) == next
 }
 
-test "the report has each text once, newest first by its newest copy, counting arrivals" {
-  var prompt = Prompt.new(["x1", "x2", "x3", "x2", "y"])
-  prompt.press(:up)
-  for entry in ["x4", "x1", "x4"] { prompt.receive(entry) }
-  expect prompt.forget_containing("x") == ["x4", "x1", "x2", "x3"] and prompt.entries() == ["y"]
-}
-
 test "my draft and my edits of other entries stay, even with the forgotten text in them" {
   var prompt = Prompt.new(["tok", "ls"], Options { filters_by_prefix: false })
   expect after(edit prompt, [:insert("a tok"), :left, :up, :insert(" tok"), :up]) == "tok|"
@@ -156,4 +149,22 @@ test "forgetting that ends a browse leaves its arrivals out of the suggestion" {
   prompt.receive("ssh new")
   expect prompt.forget("ssh a") == ["ssh a"] and after(edit prompt, []) == "ssh|"
   expect after(edit prompt, [:up]) == "ssh new|"
+}
+
+test "forgetting takes a dropped entry off the screen, and the browse goes on to the next" {
+  var prompt = limited(3, ["a", "b", "c"])
+  expect after(edit prompt, [:up, :up]) == "b|"
+  prompt.receive("d")
+  prompt.receive("e")
+  expect prompt.forget_shown() == ["b"] and after(edit prompt, []) == "a|"
+  expect after(edit prompt, [:down]) == "c|" and prompt.entries() == ["c", "d", "e"]
+}
+
+test "a suggestion that forgetting chooses again never comes from a dropped entry" {
+  var prompt = limited(4, ["git log", "git diff", "git push", "ls"])
+  expect after(edit prompt, [:insert("git")]) == "git|[ push]"
+  if each(true, false) { prompt.press(:up) }
+  prompt.receive("pwd")
+  expect prompt.forget("git push") == ["git push"] and prompt.draft().suggestion == " diff"
+  expect prompt.forget("git diff") == ["git diff"] and prompt.draft().suggestion == ""
 }

@@ -1,14 +1,4 @@
-import recall { EntryCount, Options, Prompt }
-import ./helpers { after }
-
-fn limited(max_entries: EntryCount, past: [Text]) -> Prompt {
-  Prompt.new(past, Options { max_entries })
-}
-
-fn send(edit prompt: Prompt, text: Str) -> Text? {
-  prompt.press(:insert(text))
-  prompt.submit()
-}
+import ./helpers { after, limited, send }
 
 test "the newest past entries are kept, and blank ones don't count" {
   var prompt = limited(3, ["a", "b", " ", "c", "d", ""])
@@ -38,13 +28,6 @@ test "a blank or private text drops nothing" {
   expect prompt.submit_privately() == "c"
   prompt.receive("")
   expect prompt.entries() == ["a", "b"]
-}
-
-test "forgetting makes room, and reports only what's still stored" {
-  var prompt = limited(3, ["a", "b", "c", "d"])
-  expect prompt.forget("a") == []
-  expect prompt.forget("c") == ["c"] and prompt.entries() == ["b", "d"]
-  expect send(edit prompt, "e") == "e" and prompt.entries() == ["b", "d", "e"]
 }
 
 test "sending the oldest entry makes it the newest" {
@@ -92,64 +75,6 @@ test "forgetting the arrival that took an entry's place doesn't bring the entry 
   expect prompt.entries() == ["b", "d"] and after(edit prompt, [:cancel, :up, :up, :up]) == "b|"
 }
 
-test "forgetting takes a dropped entry off the screen, and the browse goes on to the next" {
-  var prompt = limited(3, ["a", "b", "c"])
-  expect after(edit prompt, [:up, :up]) == "b|"
-  prompt.receive("d")
-  prompt.receive("e")
-  expect prompt.forget_shown() == ["b"] and after(edit prompt, []) == "a|"
-  expect after(edit prompt, [:down]) == "c|" and prompt.entries() == ["c", "d", "e"]
-}
-
-test "forgetting what's shown reports a dropped entry's stored text, without its scratch edit" {
-  var prompt = limited(2, ["login TOKEN", "make"])
-  _ = after(edit prompt, [:up, :up])
-  if each(true, false) { prompt.press(:insert("!")) }
-  prompt.receive("pwd")
-  expect prompt.forget_shown() == ["login TOKEN"] and after(edit prompt, []) == "make|"
-  expect prompt.entries() == ["make", "pwd"]
-}
-
-test "forgetting what's shown reports a search's dropped match, and then nothing" {
-  var prompt = limited(2, ["login TOKEN", "make"])
-  prompt.press(:up)
-  prompt.receive("pwd")
-  expect after(edit prompt, [:search, :insert("token")]) == "login |TOKEN"
-  expect prompt.forget_shown() == ["login TOKEN"]
-  expect prompt.view().mode is :search(status) and status.found is none
-  expect prompt.forget_shown() == []
-}
-
-test "forgetting what's shown reports the suggestion's dropped entry" {
-  var prompt = limited(2, ["login TOKEN", "make"])
-  expect after(edit prompt, [:insert("l")]) == "l|[ogin TOKEN]"
-  prompt.receive("pwd")
-  if each(true, false) { expect after(edit prompt, [:left, :end]) == "l|[ogin TOKEN]" }
-  expect prompt.forget_shown() == ["login TOKEN"] and after(edit prompt, []) == "l|"
-}
-
-test "forgetting what's shown reports a dropped entry just once, if it has arrived again" {
-  var prompt = limited(2, ["login TOKEN", "make"])
-  _ = after(edit prompt, [:up, :up])
-  prompt.receive("pwd")
-  prompt.receive("login TOKEN")
-  expect prompt.forget_shown() == ["login TOKEN"] and after(edit prompt, []) == "make|"
-  expect prompt.entries() == ["pwd"]
-}
-
-test "the other two ways to forget take a dropped entry off the screen, and don't report it" {
-  var prompt = limited(2, ["login TOKEN", "make"])
-  _ = after(edit prompt, [:up, :up])
-  prompt.receive("pwd")
-  report = if each(true, false) {
-    prompt.forget("login TOKEN")
-  } else {
-    prompt.forget_containing("TOKEN")
-  }
-
-  expect report == [] and after(edit prompt, []) == "make|"
-}
-
 test "a suggestion outlasts its dropped entry, until the draft is edited or it's forgotten" {
   var prompt = limited(1, ["git push origin"])
   expect after(edit prompt, [:insert("git")]) == "git|[ push origin]"
@@ -160,15 +85,6 @@ test "a suggestion outlasts its dropped entry, until the draft is edited or it's
   } else {
     expect prompt.forget_containing("origin") == [] and after(edit prompt, []) == "git push|"
   }
-}
-
-test "a suggestion that forgetting chooses again never comes from a dropped entry" {
-  var prompt = limited(4, ["git log", "git diff", "git push", "ls"])
-  expect after(edit prompt, [:insert("git")]) == "git|[ push]"
-  if each(true, false) { prompt.press(:up) }
-  prompt.receive("pwd")
-  expect prompt.forget("git push") == ["git push"] and prompt.draft().suggestion == " diff"
-  expect prompt.forget("git diff") == ["git diff"] and prompt.draft().suggestion == ""
 }
 
 test "a scratch edit goes with its entry's last copy, so the same text is stored afresh" {

@@ -1,6 +1,41 @@
 import recall { Prompt }
 import ./helpers { after }
 
+test "sending the draft stores it and clears it" {
+  var prompt = Prompt.new(["old"])
+  prompt.press(:insert("new\nlines "))
+  expect prompt.submit() == "new\nlines "
+  expect after(edit prompt, []) == "|" and prompt.entries() == ["old", "new\nlines "]
+}
+
+test "blank text is sent, but isn't stored" {
+  var prompt = Prompt.new([])
+  prompt.press(:insert(" \n"))
+  expect prompt.submit() == " \n" and prompt.entries() == []
+}
+
+test "sending an edited entry stores a new one, and drops every scratch edit" {
+  var prompt = Prompt.new(["one", "two"])
+  _ = after(edit prompt, [:up, :insert("!"), :up, :insert("?")])
+  expect prompt.submit() == "one?"
+  expect prompt.entries() == ["one", "two", "one?"]
+  expect after(edit prompt, [:up, :up]) == "two|"
+  expect after(edit prompt, [:up]) == "one|"
+}
+
+test "sending an entry gives back a draft that wasn't part of it" {
+  var prompt = Prompt.new(["ls"])
+  _ = after(edit prompt, [:insert("rm notes"), :home, :up])
+  expect prompt.submit() == "ls"
+  expect after(edit prompt, []) == "|rm notes" and prompt.view().mode == :draft
+}
+
+test "sending an entry clears a draft that was only its prefix" {
+  var prompt = Prompt.new(["git log"])
+  _ = after(edit prompt, [:insert("git"), :up])
+  expect prompt.submit() == "git log" and after(edit prompt, []) == "|"
+}
+
 test "what's sent privately isn't stored, and an older copy stays where it is" {
   var prompt = Prompt.new(["ls", "pwd"])
   prompt.press(:insert("hunter2"))
