@@ -5,6 +5,7 @@
 import random
 import recall { Key, Mode, Options, Prompt, SearchStatus, Span, View }
 import unicode
+import ./helpers { plain_keys, random_text_up_to }
 
 data Line { chars: List<Char>, caret: Int, goal: Int? = none }
 
@@ -313,41 +314,14 @@ fn Model.forget_shown(edit self) -> List<Text> {
   if shown is some(entry) { [entry] } else { [] }
 }
 
-fn random_text(edit rng: random.Rng, pieces: [Text], max_size: Int) -> Text {
-  List.filled_by(rng.below(max_size + 1), _ => pieces[rng.below(pieces.size)]).join("")
-}
-
-const keys: List<Key> = [
-  :backspace,
-  :delete,
-  :delete_word,
-  :left,
-  :right,
-  :word_left,
-  :word_right,
-  :home,
-  :end,
-  :up,
-  :up,
-  :up,
-  :up,
-  :up,
-  :down,
-  :down,
-  :down,
-  :search,
-  :search,
-  :accept,
-  :cancel,
-  :cancel,
-  :revert,
-]
+// The keys that get around the history are drawn more often than the rest.
+const keys: List<Key> = plain_keys + [:up, :up, :up, :up, :down, :down, :search, :cancel]
 
 // A session's texts are made of only a few pieces, so that prefixes, repeats and matches are
 // common. Forgetting only begins after 200 steps, since it keeps the history short.
 fn compare_session(seed: Int, options: Options, pieces: [Text]) {
   var rng = random.new(seed)
-  past = List.filled_by(rng.below(20), _ => random_text(edit rng, pieces, 5))
+  past = List.filled_by(rng.below(20), _ => random_text_up_to(edit rng, pieces, 5))
   var prompt = Prompt.new(past, options)
   var model = Model { options, stored: [] }
   for entry in past { model.store(entry) }
@@ -359,7 +333,7 @@ fn compare_session(seed: Int, options: Options, pieces: [Text]) {
         expect sent == model.submit(is_private)
       }
       1 | 2 => {
-        entry = random_text(edit rng, pieces, 5)
+        entry = random_text_up_to(edit rng, pieces, 5)
         prompt.receive(entry)
         model.store(entry)
       }
@@ -367,7 +341,7 @@ fn compare_session(seed: Int, options: Options, pieces: [Text]) {
         line = if rng.below(2) == 0 {
           model.line()
         } else {
-          line_of(random_text(edit rng, pieces, 3))
+          line_of(random_text_up_to(edit rng, pieces, 3))
         }
 
         caret = rng.below(line.chars.size + 1)
@@ -376,17 +350,17 @@ fn compare_session(seed: Int, options: Options, pieces: [Text]) {
       }
       20 => expect prompt.forget_shown() == model.forget_shown()
       21 => {
-        text = rng.choice(model.stored) else random_text(edit rng, pieces, 2)
+        text = rng.choice(model.stored) else random_text_up_to(edit rng, pieces, 2)
         expect prompt.forget(text) == model.forget(entry => entry == text)
       }
       22 => {
-        part = random_text(edit rng, pieces, 3)
+        part = random_text_up_to(edit rng, pieces, 3)
         expect prompt.forget_containing(part)
           == model.forget(entry => not part.is_blank() and entry.contains(part))
       }
       choice => {
         key: Key = if choice < 8 {
-          :insert(random_text(edit rng, pieces, 1))
+          :insert(random_text_up_to(edit rng, pieces, 1))
         } else {
           keys[rng.below(keys.size)]
         }

@@ -1,8 +1,9 @@
 // Each of the model's sessions has one kind of awkward text, so this mixes all the kinds.
 
 import random
-import recall { Key, Prompt }
+import recall { Prompt }
 import unicode
+import ./helpers { plain_keys, random_text }
 
 // These join into graphemes, or change their size when their case is folded.
 const pieces: List<Text> = [
@@ -29,39 +30,17 @@ const pieces: List<Text> = [
   "日",
 ]
 
-const keys: List<Key> = [
-  :backspace,
-  :delete,
-  :delete_word,
-  :left,
-  :right,
-  :word_left,
-  :word_right,
-  :home,
-  :end,
-  :up,
-  :down,
-  :search,
-  :accept,
-  :cancel,
-  :revert,
-]
-
-fn awkward_text(edit rng: random.Rng, size: Int) -> Text {
-  List.filled_by(size, _ => pieces[rng.below(pieces.size)]).join("")
-}
-
 test "no key panics on awkward text, and a search marks what it was asked for" (seed: Int) {
   var rng = random.new(seed)
-  var prompt = Prompt.new(List.filled_by(20, _ => awkward_text(edit rng, 8)))
+  var prompt = Prompt.new(List.filled_by(20, _ => random_text(edit rng, pieces, 8)))
   for _ in 0..200 {
     match rng.below(10) {
       0 => {
-        before = awkward_text(edit rng, 4)
-        prompt.set_text(before + awkward_text(edit rng, 4), before.size)
+        before = random_text(edit rng, pieces, 4)
+        prompt.set_text(before + random_text(edit rng, pieces, 4), before.size)
       }
-      1 | 2 => prompt.press(:insert(awkward_text(edit rng, 1)))
-      else => prompt.press(keys[rng.below(keys.size)])
+      1 | 2 => prompt.press(:insert(random_text(edit rng, pieces, 1)))
+      else => prompt.press(plain_keys[rng.below(plain_keys.size)])
     }
 
     view = prompt.view()
