@@ -168,3 +168,10 @@ test "a suggestion that forgetting chooses again never comes from a dropped entr
   expect prompt.forget("git push") == ["git push"] and prompt.draft().suggestion == " diff"
   expect prompt.forget("git diff") == ["git diff"] and prompt.draft().suggestion == ""
 }
+
+test "forgetting lands on the first line of an older entry's scratch edit" {
+  var prompt = Prompt.new(["a", "b"])
+  expect after(edit prompt, [:up, :up, :insert("\n"), :insert("2"), :down]) == "b|"
+  expect prompt.forget_shown() == ["b"]
+  expect after(edit prompt, []) == "a|\n2" and prompt.view().mode == :edited_entry
+}

@@ -122,3 +122,23 @@ test "two full sessions that browse and send at the same time keep their places,
   expect after(edit bo, []) == "b|"
   expect ann.entries() == ["b2", "a"] and bo.entries() == ann.entries()
 }
+
+test "the draft comes back with a suggestion whose entry was dropped for what was sent" {
+  var prompt = limited(2, ["git log", "ls"])
+  _ = after(edit prompt, [:insert("git"), :search, :insert("ls")])
+  expect prompt.submit() == "ls" and prompt.entries() == ["ls", "ls"]
+  expect after(edit prompt, []) == "git|[ log]"
+  expect after(edit prompt, [:up]) == "git|[ log]" and prompt.view().mode == :draft
+  expect after(edit prompt, [:right]) == "git log|" and prompt.view().mode == :draft
+}
+
+// The sizes are on both sides of the steps in which a dropped entry's memory is reused.
+test "an entry shows nothing of the one that was dropped for it, whatever their sizes" {
+  var prompt = limited(1, [])
+  for (letter, count) in [("a", 16), ("b", 17), ("c", 1), ("d", 512), ("e", 513), ("f", 2)] {
+    entry = letter.repeat(count)
+    prompt.receive(entry)
+    expect after(edit prompt, [:up]) == "{entry}|" and prompt.entries() == [entry]
+    prompt.press(:cancel)
+  }
+}

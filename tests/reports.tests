@@ -65,3 +65,14 @@ test "the other two ways to forget take a dropped entry off the screen, and don'
 
   expect report == [] and after(edit prompt, []) == "make|"
 }
+
+test "of a dropped entry and a stored one, both are forgotten and the stored one is reported" {
+  var prompt = limited(3, ["x1", "y", "x2"])
+  prompt.press(:up)
+  prompt.receive("z")
+  expect prompt.forget_containing("x") == ["x2"]
+  expect after(edit prompt, []) == "y|" and prompt.entries() == ["y", "z"]
+  expect after(edit prompt, [:up]) == "y|"
+  expect after(edit prompt, [:down]) == "|" and prompt.view().mode == :draft
+  expect after(edit prompt, [:up]) == "z|"
+}

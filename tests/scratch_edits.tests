@@ -39,3 +39,10 @@ test "revert drops one entry's edit, and does nothing to the draft" {
   expect after(edit prompt, [:up]) == "one|"
   expect after(edit prompt, [:cancel, :insert("x"), :revert]) == "x|"
 }
+
+test "sending an empty draft drops every scratch edit, though it stores nothing" {
+  var prompt = Prompt.new(["a"])
+  _ = after(edit prompt, [:up, :insert("!"), :cancel])
+  expect prompt.submit() == "" and prompt.entries() == ["a"]
+  expect after(edit prompt, [:up]) == "a|" and prompt.view().mode == :entry
+}

@@ -127,3 +127,15 @@ test "an entry that's still shown under a search counts as recalled" {
   expect after(edit prompt, [:up, :search, :insert(each("", "z"))]) == "one|"
   expect prompt.view().is_recalled()
 }
+
+test "a search doesn't take I for the capital of a dotless ı" {
+  var prompt = Prompt.new(["kapı"])
+  _ = after(edit prompt, [:search, :insert("KAP")])
+  expect prompt.view().mode
+    == :search(SearchStatus { query: "KAP", found: Span { start: 0, end: 3 } })
+  prompt.press(:insert("I"))
+  expect prompt.view().mode == :search(SearchStatus { query: "KAPI", found: none })
+  _ = after(edit prompt, [:backspace, :insert("ı")])
+  expect prompt.view().mode
+    == :search(SearchStatus { query: "KAPı", found: Span { start: 0, end: 5 } })
+}

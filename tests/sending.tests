@@ -1,5 +1,5 @@
 import recall { Prompt }
-import ./helpers { after }
+import ./helpers { after, limited }
 
 test "sending the draft stores it and clears it" {
   var prompt = Prompt.new(["old"])
@@ -60,4 +60,12 @@ test "sending privately takes a search's match, or only closes a search that has
   expect after(edit prompt, [:search, :insert("s")]) == "l|s"
   expect prompt.submit_privately() == "ls" and after(edit prompt, []) == "note|"
   expect prompt.entries() == ["ls", "pwd"]
+}
+
+test "sending a dropped entry privately doesn't bring it back" {
+  var prompt = limited(2, ["a", "b"])
+  _ = after(edit prompt, [:up, :up])
+  prompt.receive("c")
+  expect prompt.submit_privately() == "a" and prompt.entries() == ["b", "c"]
+  for shown in ["c|", "b|", "b|"] { expect after(edit prompt, [:up]) == shown }
 }

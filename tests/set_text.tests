@@ -27,3 +27,13 @@ test "setting the text that's already shown keeps the caret's column" {
   prompt.set_text("abc\n\nde", 4)
   expect after(edit prompt, [:up]) == "ab|c\n\nde"
 }
+
+test "setting only the caret keeps the suggestion, and doesn't bring back a dismissed one" {
+  var prompt = Prompt.new(["make"])
+  prompt.press(:insert("m"))
+  for caret in [0, 1] { prompt.set_text("m", caret) }
+  expect after(edit prompt, []) == "m|[ake]"
+  prompt.press(:cancel)
+  for caret in [0, 1] { prompt.set_text("m", caret) }
+  expect after(edit prompt, []) == "m|"
+}
