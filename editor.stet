@@ -142,7 +142,7 @@ fn Editor.press_in_field(edit self, history: History, key: Key) {
     }
     :search => @search = Search { query: Query.new("") }
     :accept => {}
-    :cancel => if @is_at_draft() { @suggestion = "" } else { @recalled = none }
+    :cancel => if @is_at_draft() { @dismiss_suggestion() } else { @recalled = none }
     :revert => if @recalled is some(recalled) { @show(history, Field.at_end_of(recalled.stored)) }
   }
 }
@@ -165,19 +165,7 @@ pub fn Editor.submit(edit self) -> Text? {
   sent
 }
 
-// Returns those of the history's first `count` entries that have a scratch edit.
-pub fn Editor.edited_among_oldest(self, history: History, count: Size) -> List<Text> {
-  proved require count <= history.size()
-  claim result.size == 0 or (count > 0 and @has_scratch_edits())
-
-  var edited = List<Text>()
-  for position in 0..count {
-    entry = history.entry_at(position)
-    if @scratch_edits.has(entry) { edited.push(entry) }
-  }
-
-  edited
-}
+pub fn Editor.has_scratch_edit(self, stored: Str) -> Bool { @scratch_edits.has(stored) }
 
 pub fn Editor.drop_scratch_edit(edit self, stored: Str) { @scratch_edits.swap_remove(stored) }
 
@@ -193,25 +181,23 @@ pub fn Editor.show(edit self, history: History, take field: Field) {
   recalled.field = field
 }
 
-fn Editor.suggestion_for(self, history: History, typed: Str, dropped: Size = 0) -> Text {
-  proved require dropped <= history.size()
-  spec stored = history.entries()[dropped..]
-
-  claim result == "" or any entry in stored { entry == typed + result }
+fn Editor.suggestion_for(self, history: History, typed: Str) -> Text {
+  claim result == "" or any entry in history.entries() { entry == typed + result }
   claim if @options.suggests and not typed.is_blank() {
-    is_newest_ending(stored, typed, result)
+    is_newest_ending(history.entries(), typed, result)
   } else {
     result == ""
   }
 
   if not @options.suggests or typed.is_blank() { return "" }
   newest = history.find_older(history.size(), entry => has_visible_ending(entry, typed))
-  if newest is some(position) and position >= dropped {
-    history.entry_at(position)[typed.size..]
-  } else {
-    ""
-  }
+  if newest is some(position) { history.entry_at(position)[typed.size..] } else { "" }
 }
+
+// The stored text of the entry that the suggestion comes from, if there is a suggestion.
+pub fn Editor.suggested_entry(self) -> Text { @draft.text + @suggestion }
+
+pub fn Editor.dismiss_suggestion(edit self) { @suggestion = "" }
 
 // Whether this is the ending of the newest entry that adds to what's typed, or is empty if none
 // does.

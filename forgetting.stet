@@ -8,7 +8,7 @@ part of editor
 // screen.
 pub fn Editor.entry_in_sight(self) -> Text? {
   if @search is some(search) { return search.hit?.recalled.stored }
-  if @shows_suggestion() { @draft.text + @suggestion } else { @recalled?.stored }
+  if @shows_suggestion() { @suggested_entry() } else { @recalled?.stored }
 }
 
 // Lets go of the entries that match: nothing is left on one, or has its scratch edit or its ending.
@@ -29,7 +29,7 @@ pub fn Editor.step_off(edit self, history: History, pattern: Pattern) {
   }
 
   @scratch_edits.retain((stored, _) => not pattern.matches(stored))
-  if @suggests_from(pattern) { @suggestion = "" }
+  if @suggests_from(pattern) { @dismiss_suggestion() }
 }
 
 // Whether the editor would fit these entries, once its positions had been looked up in them.
@@ -51,15 +51,14 @@ spec fn Editor.is_found_in(self, search: Search, entries: [Text]) -> Bool {
 
 // Whether the draft's suggestion, in sight or not, comes from an entry that matches.
 pub fn Editor.suggests_from(self, pattern: Pattern) -> Bool {
-  not @suggestion.is_empty() and pattern.matches(@draft.text + @suggestion)
+  not @suggestion.is_empty() and pattern.matches(@suggested_entry())
 }
 
-// The first `dropped` entries are only there for a browse, and aren't to be suggested.
-pub fn Editor.suggest_again(edit self, history: History, dropped: Size) {
-  proved require @fits(history.entries()) and dropped <= history.size()
+pub fn Editor.suggest_again(edit self, history: History) {
+  proved require @fits(history.entries())
   claim @fits(history.entries())
 
-  @suggestion = @suggestion_for(history, @draft.text, dropped)
+  @suggestion = @suggestion_for(history, @draft.text)
 }
 
 // Finds the recalled entry and the search's match again, after other entries have been removed.

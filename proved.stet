@@ -15,7 +15,8 @@ import ./field { is_one_line_on }
 import ./history { comes_first }
 import ./pattern { Pattern }
 import ./query { has_query, marks_query }
-import ./recall { Key, Options, Prompt, View, is_report_of }
+import ./recall { Key, Options, Prompt, View }
+import ./report { is_report_of }
 
 pub type Event = press(Key) | receive(Text) | set_text(Text, Int) | forget(Pattern)
 
@@ -158,7 +159,8 @@ pub proof fn place_is_what_is_shown(prompt: Prompt) {
   claim if view.mode is :edited_entry { 0 <= place(prompt) < browsed(prompt).size }
 
   // Those are stored entries, after any that were dropped during the browse.
-  claim view.mode is :draft or browsed(prompt)[prompt.dropped..].is_prefix_of(prompt.entries())
+  claim view.mode is :draft
+    or browsed(prompt)[prompt.store.dropped..].is_prefix_of(prompt.entries())
 }
 
 // The position of the entry that's shown. The draft comes after all that there could be.
@@ -171,7 +173,7 @@ fn on_screen(prompt: Prompt) -> Recalled? {
 
 // A browse covers the entries that were there when it left the draft.
 spec fn browsed(prompt: Prompt) -> [Text] {
-  if prompt.view().mode is :draft { prompt.stored() } else { prompt.history.entries() }
+  if prompt.view().mode is :draft { prompt.stored() } else { prompt.store.history.entries() }
 }
 
 spec fn is_filtered(prompt: Prompt) -> Bool {

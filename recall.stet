@@ -8,9 +8,9 @@ must only panic explicitly
 
 import ./editor { Editor }
 import ./field { Field, column_after }
-import ./history { History }
 import ./pattern { Pattern }
-import ./spares { Spares }
+import ./report { distinct_newest_first, is_report_of }
+import ./store { Store, newest }
 
 // What a key means. The caller chooses which keys and modifiers stand for each.
 //
@@ -44,13 +44,6 @@ pub data Options {
 }
 
 pub type EntryCount = Int where it >= 0
-
-fn Options.has_room_for(self, count: Int) -> Bool { count <= (@max_entries else return true) }
-
-// The newest of these entries, as many as the limit allows.
-internal spec fn newest(entries: [Text], options: Options) -> [Text] {
-  entries[max(entries.size - (options.max_entries else entries.size), 0)..]
-}
 
 // What to draw.
 pub data View {
@@ -90,26 +83,10 @@ BadCaret is Shown {
   }
 }
 
-pub type Prompt {
-  internal readonly history: History,
-  // Entries from other sessions wait here, so that the history holds still during a browse.
-  internal readonly arrivals: Deque<Text> = Deque(),
-  // For the same reason, entries that are dropped to make room wait at the history's start. This is
-  // how many there are.
-  internal readonly dropped: Size = 0,
-  internal readonly editor: Editor,
-  // Every entry is copied in by way of these, so that a full history stays quick to scan.
-  spares: Spares,
-}
-  claim @editor.fits(@history.entries())
-  claim @dropped <= @history.size()
-
-  // The history has its dropped entries too, so all that's held is at most twice the limit.
-  claim if @editor.options.max_entries is some(limit) {
-    @history.size() - @dropped + @arrivals.size <= limit and @history.size() <= limit
-  } else {
-    @dropped == 0 and @editor.suggests_one_of(@history.entries())
-  }
+pub type Prompt { internal readonly store: Store, internal readonly editor: Editor }
+  claim @editor.fits(@store.history.entries())
+  claim @store.limit == @editor.options.max_entries
+  claim if @store.limit is none { @editor.suggests_one_of(@store.history.entries()) }
 
   // A suggestion may outlast a dropped entry, but is only ever chosen from the stored ones.
   claim every pub method { @editor.suggests_as_before_or(old @editor, @stored()) }
@@ -118,19 +95,11 @@ pub type Prompt {
 // and so are the oldest if there are too many.
 pub fn Prompt.new(past: [Text], options: Options = Options {}) -> Prompt {
   claim never panics
-  claim result.entries() == newest(past.filter(entry => not entry.is_blank()), options)
+  claim result.entries() == newest(past.filter(entry => not entry.is_blank()), options.max_entries)
   claim result.view() == View { text: "", caret: 0 }
   claim identical(result.editor, Editor.new(options)) and result.editor.options == options
 
-  var history = History.new(), spares = Spares.new()
-  for at, entry in past {
-    invariant history.entries() == newest(past[..at].filter(text => not text.is_blank()), options)
-
-    if not entry.is_blank() { history.add(spares.copy_of(entry)) }
-    if not options.has_room_for(history.size()) { history.remove_oldest(1, edit spares) }
-  }
-
-  Prompt { history, editor: Editor.new(options), spares }
+  Prompt { store: Store.new(past, options.max_entries), editor: Editor.new(options) }
 }
 
 pub fn Prompt.view(self) -> View {
@@ -142,7 +111,7 @@ pub fn Prompt.view(self) -> View {
   claim result.suggestion == "" or (result.mode is :draft and result.caret == result.text.size)
   claim if result.mode is :draft { result == @draft() }
   claim if result.mode is :entry {
-    @entries().has(result.text) or @history.entries()[..@dropped].has(result.text)
+    @entries().has(result.text) or @store.dropped_entries().has(result.text)
   }
 
   @editor.view()
@@ -156,17 +125,15 @@ pub fn Prompt.entries(self) -> List<Text> {
   claim result == @stored()
   claim if @editor.options.max_entries is some(limit) { result.size <= limit }
 
-  @history.entries_from(@dropped) + @arrivals.into_list()
+  @store.entries()
 }
 
-internal spec fn Prompt.stored(self) -> [Text] {
-  @history.entries()[@dropped..] + @arrivals.items()
-}
+internal spec fn Prompt.stored(self) -> [Text] { @store.stored() }
 
 pub fn Prompt.press(edit self, key: Key) {
   claim never panics except [column_after]
   claim @entries() == (old self).entries()
-  claim if (old self).view().mode is :draft { @history.entries() == (old self).entries() }
+  claim if (old self).view().mode is :draft { @store.history.entries() == (old self).entries() }
 
   // The draft is out of reach during a browse or a search, and the keys that begin and end one
   // don't touch it.
@@ -175,7 +142,7 @@ pub fn Prompt.press(edit self, key: Key) {
   }
 
   if @editor.is_at_draft() { @catch_up() }
-  @editor.press(@history, key)
+  @editor.press(@store.history, key)
 }
 
 // Stores an entry from another session, unless it's blank, and drops the oldest if the history is
@@ -189,17 +156,12 @@ pub fn Prompt.receive(edit self, entry: Str) {
 
   // At the draft, what was dropped goes first, so that it can't pile up for the next key to remove,
   // or leave its scratch edit to this entry.
-  if @dropped > 0 and @editor.is_at_draft() { @catch_up() }
-
-  is_full = not @editor.options.has_room_for(@history.size() - @dropped + @arrivals.size + 1)
-  @arrivals.push_back(@spares.copy_of(entry))
-  if is_full {
-    if @dropped < @history.size() { @dropped += 1 } else { @arrivals.pop_front() }
-  }
+  if @store.has_dropped_entries() and @editor.is_at_draft() { @catch_up() }
+  @store.add(entry)
 }
 
 spec fn after_storing(entries: [Text], entry: Text, options: Options) -> [Text] {
-  if entry.is_blank() { entries } else { newest(entries + [entry], options) }
+  if entry.is_blank() { entries } else { newest(entries + [entry], options.max_entries) }
 }
 
 // Replaces the text and the caret that are shown, whether they're the draft's or an entry's. Use it
@@ -222,7 +184,7 @@ pub fn Prompt.set_text(edit self, text: Str, caret: Int) fails BadCaret {
   if @editor.is_showing(text, caret) { return }
   _ = @editor.close_search()
   if @editor.is_at_draft() { @catch_up() }
-  @editor.show(@history, Field.new(text, caret))
+  @editor.show(@store.history, Field.new(text, caret))
 }
 
 // Returns the text that's shown, stores it as `receive` would, and drops all scratch edits. The
@@ -297,12 +259,13 @@ pub fn Prompt.forget_containing(edit self, part: Str) -> List<Text> {
 internal fn Prompt.forget_matching(edit self, pattern: Pattern) -> List<Text> {
   claim @stored() == (old self).stored().filter(entry => not pattern.matches(entry))
   claim is_report_of(result, (old self).stored().filter(entry => pattern.matches(entry)))
-  claim every entry in @history.entries() { not pattern.matches(entry) }
+  claim every entry in @store.history.entries() { not pattern.matches(entry) }
   claim @editor.suggestion == old @editor.suggestion or (old @editor).suggests_from(pattern)
   claim if (old @editor).is_at_draft() {
     @editor.is_at_draft()
   } else {
-    @history.entries() == (old @history).entries().filter(entry => not pattern.matches(entry))
+    @store.history.entries()
+      == (old @store.history).entries().filter(entry => not pattern.matches(entry))
   }
 
   claim every entry: Text {
@@ -312,7 +275,7 @@ internal fn Prompt.forget_matching(edit self, pattern: Pattern) -> List<Text> {
   claim every entry: Text {
     pattern.matches(entry)
       or @editor.text_for(entry) == (old @editor).text_for(entry)
-      or (old @dropped > 0
+      or (old @store.dropped > 0
         and (old @editor).is_at_draft()
         and not (old self).stored().has(entry)
         and @editor.text_for(entry) == entry)
@@ -322,95 +285,39 @@ internal fn Prompt.forget_matching(edit self, pattern: Pattern) -> List<Text> {
       and old @editor.recalled is some(from)
       and pattern.matches(from.stored) {
     @editor.search is none
-      and (old @editor).goes_on_to(old @history, pattern, from, @editor.recalled?.stored)
+      and (old @editor).goes_on_to(old @store.history, pattern, from, @editor.recalled?.stored)
   }
 
   was_at_draft = @editor.is_at_draft()
   needs_suggestion = @editor.suggests_from(pattern)
-  @editor.step_off(@history, pattern)
-  var removed = remove_matching(edit @history, edit @dropped, pattern)
-  removed.append(pattern.remove_from(edit @arrivals))
-  @editor.renumber(@history)
+  @editor.step_off(@store.history, pattern)
+  removed = @store.remove(pattern)
+  @editor.renumber(@store.history)
   prove every entry in (old self).stored() { pattern.matches(entry) or @stored().has(entry) }
 
   // Arrivals only count if there was no browse or search, even one that has just ended.
   if needs_suggestion {
     if was_at_draft { @catch_up() }
-    @editor.suggest_again(@history, @dropped)
+    @editor.suggest_again(@store.history)
+
+    // That's from the newest entry that would do. If it was dropped, so were the older ones.
+    if @store.is_dropped(@editor.suggested_entry()) { @editor.dismiss_suggestion() }
   }
 
   distinct_newest_first(removed)
 }
 
-// Dropped entries that match leave the history too, but only the stored ones are returned.
-fn remove_matching(edit history: History, edit dropped: Size, pattern: Pattern) -> List<Text> {
-  proved require dropped <= history.size()
-  spec before = (old history).entries()
-  spec unstored = before[..old dropped]
-  spec stored = before[old dropped..]
-
-  claim history.entries() == before.filter(entry => not pattern.matches(entry))
-  claim dropped == unstored.filter(entry => not pattern.matches(entry)).size
-  claim dropped <= history.size()
-  claim history.entries()[dropped..] == stored.filter(entry => not pattern.matches(entry))
-  claim result == stored.filter(entry => pattern.matches(entry))
-
-  prove before == unstored + stored
-  prove before.filter(entry => pattern.matches(entry))
-    == unstored.filter(entry => pattern.matches(entry))
-      + stored.filter(entry => pattern.matches(entry))
-  prove before.filter(entry => not pattern.matches(entry))
-    == unstored.filter(entry => not pattern.matches(entry))
-      + stored.filter(entry => not pattern.matches(entry))
-  dropped_matches = history.count_older(dropped, entry => pattern.matches(entry))
-  var removed = history.remove(pattern)
-  removed.remove_range(0, dropped_matches)
-  dropped -= dropped_matches
-  removed
-}
-
-// Whether these are just the entries' texts, once each, in order of their last copies from the end.
-internal spec fn is_report_of(texts: [Text], entries: [Text]) -> Bool {
-  (every text in texts { entries.has(text) })
-    and (every entry in entries { texts.has(entry) })
-    and every at in 1..texts.size {
-      (entries.find_last(texts[at]) else 0) < (entries.find_last(texts[at - 1]) else 0)
-    }
-}
-
-// The texts are moved and not copied, since there may be a million.
-fn distinct_newest_first(take entries: List<Text>) -> List<Text> {
-  claim is_report_of(result, old entries)
-
-  var texts = Set<Text>()
-  while entries.pop() is some(entry) {
-    spec seen = texts.keys()
-
-    invariant entries.is_prefix_of(old entries)
-    invariant every text in seen {
-      (old entries).find_last(text) is some(last) and last >= entries.size
-    }
-
-    invariant every at in entries.size..(old entries).size { texts.has((old entries)[at]) }
-    invariant every at in 1..seen.size {
-      ((old entries).find_last(seen[at]) else 0) < ((old entries).find_last(seen[at - 1]) else 0)
-    }
-
-    texts.put(entry)
-  }
-
-  texts.into_list()
-}
-
 // Brings the history up to date with what has arrived and what has been dropped.
 fn Prompt.catch_up(edit self) {
   proved require @editor.is_at_draft()
-  claim @history.entries() == (old self).stored() and @arrivals.is_empty() and @dropped == 0
-  claim if old @dropped == 0 or not (old @editor).has_scratch_edits() {
+  claim @store.history.entries() == (old self).stored()
+    and @store.arrivals.is_empty()
+    and @store.dropped == 0
+  claim if old @store.dropped == 0 or not (old @editor).has_scratch_edits() {
     identical(@editor, old @editor)
   }
 
-  claim every entry in @history.entries() {
+  claim every entry in @store.history.entries() {
     @editor.text_for(entry) == (old @editor).text_for(entry)
   }
 
@@ -418,18 +325,6 @@ fn Prompt.catch_up(edit self) {
     @editor.text_for(entry) == (old @editor).text_for(entry) or @editor.text_for(entry) == entry
   }
 
-  edited = @editor.edited_among_oldest(@history, @dropped)
-  @history.remove_oldest(replace(edit @dropped, 0), edit @spares)
-  arrivals = replace(edit @arrivals, Deque()).into_list()
-  for at, entry in take arrivals {
-    invariant @history.entries()
-      == (old @history).entries()[old @dropped..] + (old @arrivals).items()[..at]
-
-    @history.add(entry)
-  }
-
-  // This comes last, so that a repeat keeps the scratch edit of the copy whose place it takes.
-  for entry in edited {
-    if not @history.has(entry) { @editor.drop_scratch_edit(entry) }
-  }
+  gone = @store.catch_up(entry => @editor.has_scratch_edit(entry))
+  for entry in gone { @editor.drop_scratch_edit(entry) }
 }

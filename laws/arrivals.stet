@@ -23,7 +23,7 @@ pub fn browse_with_and_without_arrivals(start: Prompt, events: [Event]) -> Bool 
         busy.set_text(text, caret) catch _ {}
       }
       :forget(pattern) => {
-        if busy.dropped > quiet.dropped { may_lose_suggestion = true }
+        if busy.store.dropped > quiet.store.dropped { may_lose_suggestion = true }
         forget_in_both(edit busy, edit quiet, pattern)
       }
       :receive(entry) => busy.receive(entry)
@@ -42,8 +42,8 @@ pub fn browse_with_and_without_arrivals(start: Prompt, events: [Event]) -> Bool 
 
 spec fn are_in_step(busy: Prompt, quiet: Prompt) -> Bool {
   busy.editor.is_same_but_for_suggestion(quiet.editor)
-    and identical(busy.history, quiet.history)
-    and busy.dropped >= quiet.dropped
+    and identical(busy.store.history, quiet.store.history)
+    and busy.store.dropped >= quiet.store.dropped
 }
 
 spec fn has_same_suggestion(busy: Prompt, quiet: Prompt, may_lose_it: Bool) -> Bool {
@@ -100,18 +100,18 @@ fn press_in_both_searches(edit busy: Prompt, edit quiet: Prompt, key: Key) {
 fn forget_in_both(edit busy: Prompt, edit quiet: Prompt, pattern: Pattern) {
   proved require not quiet.editor.is_at_draft() and are_in_step(busy, quiet)
   claim busy.editor.is_same_but_for_suggestion(quiet.editor)
-  claim identical(busy.history, quiet.history)
-  claim busy.dropped >= quiet.dropped
+  claim identical(busy.store.history, quiet.store.history)
+  claim busy.store.dropped >= quiet.store.dropped
   claim if has_same_suggestion(old busy, old quiet, true) { has_same_suggestion(busy, quiet, true) }
   claim if has_same_suggestion(old busy, old quiet, false)
-      and old busy.dropped == old quiet.dropped {
+      and old busy.store.dropped == old quiet.store.dropped {
     has_same_suggestion(busy, quiet, false)
   }
 
   // The busy prompt's dropped entries begin with the quiet one's. Saying so shortens the search.
-  spec entries = quiet.history.entries()
-  prove entries[..busy.dropped].filter(entry => not pattern.matches(entry)).size
-    >= entries[..quiet.dropped].filter(entry => not pattern.matches(entry)).size
+  spec entries = quiet.store.history.entries()
+  prove entries[..busy.store.dropped].filter(entry => not pattern.matches(entry)).size
+    >= entries[..quiet.store.dropped].filter(entry => not pattern.matches(entry)).size
 
   _ = quiet.forget_matching(pattern)
   _ = busy.forget_matching(pattern)

@@ -65,7 +65,7 @@ pub fn forget_and_keep_my_typing(edit prompt: Prompt, way: Way) {
   claim every entry: Text {
     prompt.editor.text_for(entry)
         == if goes(before, way, entry) { entry } else { before.editor.text_for(entry) }
-      or (before.dropped > 0
+      or (before.store.dropped > 0
         and is_left_behind(before, entry)
         and prompt.editor.text_for(entry) == entry)
   }
@@ -137,16 +137,17 @@ pub fn forget_and_browse_on(edit prompt: Prompt, pattern: Pattern) {
   require prompt.view().mode is :entry | :edited_entry
   proved require loses(pattern, on_screen(prompt))
   spec before = old prompt
-  spec entries = before.history.entries()
+  spec entries = before.store.history.entries()
 
   claim if on_screen(prompt) is some(now) {
-    not pattern.matches(now.stored) and is_stop(before, before.history.position_of(now.stored))
+    not pattern.matches(now.stored)
+      and is_stop(before, before.store.history.position_of(now.stored))
   }
 
   claim every other, entry in entries {
     if is_stop(before, other) and not pattern.matches(entry) {
       on_screen(prompt) is some(now)
-        and comes_first(place(before), before.history.position_of(now.stored), other)
+        and comes_first(place(before), before.store.history.position_of(now.stored), other)
     }
   }
 
@@ -158,12 +159,12 @@ pub fn forget_and_search_on(edit prompt: Prompt, pattern: Pattern) {
   require has_match(prompt)
   proved require loses(pattern, on_screen(prompt))
   spec before = old prompt
-  spec entries = before.history.entries()
+  spec entries = before.store.history.entries()
 
   claim every other, entry in entries {
     if is_search_stop(before, other) and not pattern.matches(entry) {
       prompt.editor.search?.hit is some(hit)
-        and comes_first(place(before), before.history.position_of(hit.recalled.stored), other)
+        and comes_first(place(before), before.store.history.position_of(hit.recalled.stored), other)
     }
   }
 
@@ -184,11 +185,12 @@ pub fn forget_and_suggest(edit prompt: Prompt, pattern: Pattern) {
     prompt.editor.suggestion == ending and prompt.draft() == before.draft()
   }
 
-  claim if is_lost and before.view().mode is :draft { prompt.arrivals.is_empty() }
+  claim if is_lost and before.view().mode is :draft { prompt.store.arrivals.is_empty() }
   claim if before.view().mode is not :draft {
-    prompt.history.entries() == before.history.entries().filter(entry => not pattern.matches(entry))
-      and prompt.dropped
-        == before.history.entries()[..before.dropped]
+    prompt.store.history.entries()
+        == before.store.history.entries().filter(entry => not pattern.matches(entry))
+      and prompt.store.dropped
+        == before.store.history.entries()[..before.store.dropped]
           .filter(entry => not pattern.matches(entry)).size
   }
 
@@ -216,7 +218,9 @@ pub fn stay_out_of_reach(edit prompt: Prompt, gone: Text, event: Event) -> View 
 
   apply(edit prompt, event)
   prove not prompt.stored().has(gone) by { cases event }
-  prove prompt.editor.is_at_draft() or not prompt.history.entries().has(gone) by { cases event }
+  prove prompt.editor.is_at_draft() or not prompt.store.history.entries().has(gone) by {
+    cases event
+  }
 
   prompt.view()
 }

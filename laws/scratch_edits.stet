@@ -26,7 +26,7 @@ pub fn keep_scratch_edits(edit prompt: Prompt, event: Event) {
   claim every entry: Text {
     prompt.editor.text_for(entry) == before.editor.text_for(entry)
       or forgets(event, entry)
-      or (before.dropped > 0 and is_left_behind(before, entry))
+      or (before.store.dropped > 0 and is_left_behind(before, entry))
       or (is_edit(before, event) and shown_entry(before) == entry and shown_entry(prompt) == entry)
   } by {
     cases event
@@ -55,7 +55,9 @@ pub fn leave_an_entry_and_return(edit prompt: Prompt, leaving_key: Key, events: 
     invariant prompt.editor.text_for(left) == (old prompt).view().text
 
     if on_screen(prompt)?.stored == left { return }
-    if prompt.dropped > 0 and not prompt.view().is_recalled() and not prompt.entries().has(left) {
+    if prompt.store.dropped > 0
+        and not prompt.view().is_recalled()
+        and not prompt.entries().has(left) {
       return
     }
 
@@ -95,7 +97,7 @@ pub proof fn a_new_prompt_has_no_scratch_edits(past: [Text], options: Options, e
 }
 
 // The stored text of the entry that's shown.
-spec fn shown_entry(prompt: Prompt) -> Text? { prompt.history.entries().get(place(prompt)) }
+spec fn shown_entry(prompt: Prompt) -> Text? { prompt.store.history.entries().get(place(prompt)) }
 
 // Whether the draft is shown, with no copy of this entry stored.
 spec fn is_left_behind(prompt: Prompt, entry: Text) -> Bool {

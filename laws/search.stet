@@ -14,7 +14,7 @@ pub proof fn a_search_finds_its_query(prompt: Prompt) {
         and marks_query(view.text, span, status.query)
         and is_match(prompt, place(prompt))
     } else {
-      every position in 0..prompt.history.entries().size { not is_match(prompt, position) }
+      every position in 0..prompt.store.history.entries().size { not is_match(prompt, position) }
     }
   }
 }
@@ -26,7 +26,7 @@ pub fn edit_the_query(edit prompt: Prompt, key: Key) {
   spec before = query_of(old prompt)
 
   claim prompt.view().mode is :search(_)
-    and prompt.history.entries() == (old prompt).history.entries()
+    and prompt.store.history.entries() == (old prompt).store.history.entries()
   claim if key is :insert(typed) {
     query_of(prompt) == before + typed
   } else {
@@ -35,7 +35,9 @@ pub fn edit_the_query(edit prompt: Prompt, key: Key) {
 
   claim if query_of(prompt) == before { prompt.view() == (old prompt).view() }
   claim if query_of(prompt) != before and has_match(prompt) {
-    every newer in place(prompt) + 1..prompt.history.entries().size { not is_match(prompt, newer) }
+    every newer in place(prompt) + 1..prompt.store.history.entries().size {
+      not is_match(prompt, newer)
+    }
   }
 
   prompt.press(key)
@@ -64,7 +66,7 @@ pub fn go_to_a_newer_match(edit prompt: Prompt) {
   claim prompt.view().mode is :search(_) and query_of(prompt) == query_of(before)
   claim place(prompt) == place(before)
     or (place(prompt) > place(before) and is_search_stop(before, place(prompt)))
-  claim every passed in place(before) + 1..before.history.entries().size {
+  claim every passed in place(before) + 1..before.store.history.entries().size {
     if is_search_stop(before, passed) { place(before) < place(prompt) <= passed }
   }
 
@@ -128,13 +130,13 @@ spec fn query_of(prompt: Prompt) -> [u8] {
 }
 
 spec fn is_match(prompt: Prompt, position: Int) -> Bool {
-  entry = prompt.history.entries().get(position) else return false
+  entry = prompt.store.history.entries().get(position) else return false
   has_query(prompt.editor.text_for(entry), query_of(prompt))
 }
 
 // A match is only skipped if a newer entry is the same as it.
 spec fn is_search_stop(prompt: Prompt, position: Int) -> Bool {
-  entries = prompt.history.entries()
+  entries = prompt.store.history.entries()
   is_match(prompt, position)
     and every later in position + 1..entries.size { entries[later] != entries[position] }
 }

@@ -10,7 +10,7 @@ pub fn choose_a_suggestion(edit prompt: Prompt, event: Event) -> View {
   claim if result.mode is :draft
       and result.text != (old prompt).draft().text
       and result.caret == result.text.size {
-    prompt.arrivals.is_empty() and has_best_suggestion(prompt, result)
+    prompt.store.arrivals.is_empty() and has_best_suggestion(prompt, result)
   }
 
   apply(edit prompt, event)
@@ -29,8 +29,8 @@ pub fn keep_the_rest_of_a_suggestion(edit prompt: Prompt, key: Key) -> View {
   }
 
   prompt.press(key)
-  prove prompt.dropped == 0
-    and prompt.history.entries()[prompt.dropped..] == prompt.history.entries()
+  prove prompt.store.dropped == 0
+    and prompt.store.history.entries()[prompt.store.dropped..] == prompt.store.history.entries()
   prompt.view()
 }
 
@@ -38,7 +38,11 @@ pub fn keep_the_rest_of_a_suggestion(edit prompt: Prompt, key: Key) -> View {
 // after any that were dropped.
 spec fn has_best_suggestion(prompt: Prompt, view: View) -> Bool {
   if prompt.editor.options.suggests and not view.text.is_blank() {
-    is_newest_ending(prompt.history.entries()[prompt.dropped..], view.text, view.suggestion)
+    is_newest_ending(
+      prompt.store.history.entries()[prompt.store.dropped..],
+      view.text,
+      view.suggestion,
+    )
   } else {
     view.suggestion == ""
   }
