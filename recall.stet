@@ -6,6 +6,8 @@ pub module
 
 must only panic explicitly
 
+part upkeep
+
 import ./editor { Editor }
 import ./field { Field, column_after }
 import ./pattern { Pattern }
@@ -83,6 +85,8 @@ BadCaret is Shown {
   }
 }
 
+// The store has the entries, and the editor has what the user is doing with them. upkeep.stet keeps
+// the two in step.
 pub type Prompt { internal readonly store: Store, internal readonly editor: Editor }
   claim @editor.fits(@store.history.entries())
   claim @store.limit == @editor.options.max_entries
@@ -102,6 +106,7 @@ pub fn Prompt.new(past: [Text], options: Options = Options {}) -> Prompt {
   Prompt { store: Store.new(past, options.max_entries), editor: Editor.new(options) }
 }
 
+// Returns what to draw.
 pub fn Prompt.view(self) -> View {
   claim never panics
   claim result.text.is_boundary(result.caret)
@@ -128,8 +133,7 @@ pub fn Prompt.entries(self) -> List<Text> {
   @store.entries()
 }
 
-internal spec fn Prompt.stored(self) -> [Text] { @store.stored() }
-
+// Handles a key. No key changes the stored entries.
 pub fn Prompt.press(edit self, key: Key) {
   claim never panics except [column_after]
   claim @entries() == (old self).entries()
@@ -141,7 +145,7 @@ pub fn Prompt.press(edit self, key: Key) {
     @draft() == (old self).draft() and @editor.suggestion == old @editor.suggestion
   }
 
-  if @editor.is_at_draft() { @catch_up() }
+  @catch_up()
   @editor.press(@store.history, key)
 }
 
@@ -152,12 +156,7 @@ pub fn Prompt.receive(edit self, entry: Str) {
   claim @entries() == after_storing((old self).entries(), entry, @editor.options)
   claim @view() == (old self).view() and @draft() == (old self).draft()
 
-  if entry.is_blank() { return }
-
-  // At the draft, what was dropped goes first, so that it can't pile up for the next key to remove,
-  // or leave its scratch edit to this entry.
-  if @store.has_dropped_entries() and @editor.is_at_draft() { @catch_up() }
-  @store.add(entry)
+  if not entry.is_blank() { @add_entry(entry) }
 }
 
 spec fn after_storing(entries: [Text], entry: Text, options: Options) -> [Text] {
@@ -183,7 +182,7 @@ pub fn Prompt.set_text(edit self, text: Str, caret: Int) fails BadCaret {
   // A caller may copy its text box here after every key, so what's already shown changes nothing.
   if @editor.is_showing(text, caret) { return }
   _ = @editor.close_search()
-  if @editor.is_at_draft() { @catch_up() }
+  @catch_up()
   @editor.show(@store.history, Field.new(text, caret))
 }
 
@@ -254,77 +253,4 @@ pub fn Prompt.forget_containing(edit self, part: Str) -> List<Text> {
   claim never panics
 
   @forget_matching(:containing(part))
-}
-
-internal fn Prompt.forget_matching(edit self, pattern: Pattern) -> List<Text> {
-  claim @stored() == (old self).stored().filter(entry => not pattern.matches(entry))
-  claim is_report_of(result, (old self).stored().filter(entry => pattern.matches(entry)))
-  claim every entry in @store.history.entries() { not pattern.matches(entry) }
-  claim @editor.suggestion == old @editor.suggestion or (old @editor).suggests_from(pattern)
-  claim if (old @editor).is_at_draft() {
-    @editor.is_at_draft()
-  } else {
-    @store.history.entries()
-      == (old @store.history).entries().filter(entry => not pattern.matches(entry))
-  }
-
-  claim every entry: Text {
-    if pattern.matches(entry) { @editor.text_for(entry) == entry }
-  }
-
-  claim every entry: Text {
-    pattern.matches(entry)
-      or @editor.text_for(entry) == (old @editor).text_for(entry)
-      or (old @store.dropped > 0
-        and (old @editor).is_at_draft()
-        and not (old self).stored().has(entry)
-        and @editor.text_for(entry) == entry)
-  }
-
-  claim if old @editor.search is none
-      and old @editor.recalled is some(from)
-      and pattern.matches(from.stored) {
-    @editor.search is none
-      and (old @editor).goes_on_to(old @store.history, pattern, from, @editor.recalled?.stored)
-  }
-
-  was_at_draft = @editor.is_at_draft()
-  needs_suggestion = @editor.suggests_from(pattern)
-  @editor.step_off(@store.history, pattern)
-  removed = @store.remove(pattern)
-  @editor.renumber(@store.history)
-  prove every entry in (old self).stored() { pattern.matches(entry) or @stored().has(entry) }
-
-  // Arrivals only count if there was no browse or search, even one that has just ended.
-  if needs_suggestion {
-    if was_at_draft { @catch_up() }
-    @editor.suggest_again(@store.history)
-
-    // That's from the newest entry that would do. If it was dropped, so were the older ones.
-    if @store.is_dropped(@editor.suggested_entry()) { @editor.dismiss_suggestion() }
-  }
-
-  distinct_newest_first(removed)
-}
-
-// Brings the history up to date with what has arrived and what has been dropped.
-fn Prompt.catch_up(edit self) {
-  proved require @editor.is_at_draft()
-  claim @store.history.entries() == (old self).stored()
-    and @store.arrivals.is_empty()
-    and @store.dropped == 0
-  claim if old @store.dropped == 0 or not (old @editor).has_scratch_edits() {
-    identical(@editor, old @editor)
-  }
-
-  claim every entry in @store.history.entries() {
-    @editor.text_for(entry) == (old @editor).text_for(entry)
-  }
-
-  claim every entry: Text {
-    @editor.text_for(entry) == (old @editor).text_for(entry) or @editor.text_for(entry) == entry
-  }
-
-  gone = @store.catch_up(entry => @editor.has_scratch_edit(entry))
-  for entry in gone { @editor.drop_scratch_edit(entry) }
 }
