@@ -234,25 +234,45 @@ fn Editor.accept_suggestion(edit self, history: History, size: Size) {
   @suggestion = if rest.is_blank() { @suggestion_for(history, @draft.text) } else { rest }
 }
 
-// The caret lands on the line from which the same arrow goes on, so that holding an arrow down
-// doesn't crawl through the lines of each entry.
 fn Editor.recall_older(edit self, history: History) {
   proved require @fits(history.entries())
 
   end = @recalled?.position else history.size()
   is_filtered = @recalled?.is_filtered else @options.filters_by_prefix
   position = history.find_older(end, entry => @is_offered(entry, is_filtered)) else return
-  stored = history.entry_at(position)
-  field = Field.at_end_of_first_line(@as_edited(stored))
-  @recalled = Recalled { position, stored, field, is_filtered }
+  @recalled = @land_on(history, position, :going_up, is_filtered)
 }
 
 fn Editor.recall_newer(edit self, history: History) {
   Recalled { position: start, is_filtered, .. } = @recalled else return
-  @recalled = history.find_newer(start, entry => @is_offered(entry, is_filtered)).map(position => {
-    stored = history.entry_at(position)
-    Recalled { position, stored, field: Field.at_end_of(@as_edited(stored)), is_filtered }
-  })
+  newer = history.find_newer(start, entry => @is_offered(entry, is_filtered))
+  @recalled = newer.map(position => @land_on(history, position, :going_down, is_filtered))
+}
+
+// How an entry is reached. A search reaches it at the byte where its match begins.
+type Approach = going_up | going_down | found_at(Size)
+
+// Returns the entry at this position as it's to be shown. An arrow leaves the caret on the line
+// from which the same arrow goes on, so that holding it down doesn't crawl through each entry's
+// lines.
+fn Editor.land_on(
+  self,
+  history: History,
+  position: Size,
+  approach: Approach,
+  is_filtered: Bool,
+) -> Recalled {
+  proved require position < history.size()
+
+  stored = history.entry_at(position)
+  text = @as_edited(stored)
+  field = match approach {
+    :going_up => Field.at_end_of_first_line(text)
+    :going_down => Field.at_end_of(text)
+    :found_at(start) => Field.at_grapheme(text, start)
+  }
+
+  Recalled { position, stored, field, is_filtered }
 }
 
 fn Editor.as_edited(self, stored: Str) -> Str { @scratch_edits.get(stored) else stored }

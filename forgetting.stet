@@ -97,7 +97,7 @@ pub spec fn Editor.goes_on_to(
     }
 }
 
-// Returns where a browse goes from a forgotten entry, with the caret where that arrow leaves it.
+// Returns where a browse goes from a forgotten entry, as if an arrow had taken it there.
 fn Editor.entry_beside(self, history: History, pattern: Pattern, from: Recalled) -> Recalled? {
   proved require history.entries().get(from.position) == from.stored
   proved require pattern.matches(from.stored)
@@ -111,11 +111,8 @@ fn Editor.entry_beside(self, history: History, pattern: Pattern, from: Recalled)
     not pattern.matches(entry) and @is_offered(entry, from.is_filtered)
   })
 
-  stored = history.entry_at(position)
-  text = @as_edited(stored)
-  is_older = position < from.position
-  field = if is_older { Field.at_end_of_first_line(text) } else { Field.at_end_of(text) }
-  Recalled { position, stored, field, is_filtered: from.is_filtered }
+  approach: Approach = if position < from.position { :going_up } else { :going_down }
+  @land_on(history, position, approach, from.is_filtered)
 }
 
 fn Editor.search_beside(

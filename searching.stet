@@ -76,11 +76,8 @@ fn Editor.search_at(self, history: History, query: Query, position: Size) -> Sea
   claim result.query.text == query.text and result.hit?.recalled.position == position
   claim @is_true_to(result, history.entries())
 
-  stored = history.entry_at(position)
-  text = @as_edited(stored)
-  span = query.locate(text)
-  field = Field.at_grapheme(text, span.start)
-  recalled = Recalled { position, stored, field, is_filtered: false }
+  span = query.locate(@as_edited(history.entry_at(position)))
+  recalled = @land_on(history, position, :found_at(span.start), is_filtered: false)
   Search { query, hit: Hit { recalled, span } }
 }
 
