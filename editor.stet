@@ -26,11 +26,32 @@ pub type Editor {
 // Browsing on from an entry that a search found isn't filtered, since it needn't have the prefix.
 pub data Recalled { position: Size, stored: Text, field: Field, is_filtered: Bool }
 
-// Whether the recalled entry and the search's match are really among these entries, and are up to
-// date with the scratch edits. The suggestion is left out, since it can outlast a dropped entry.
+// Whether the editor is right about these entries. The suggestion is left out, since it can outlast
+// a dropped entry.
 pub spec fn Editor.fits(self, entries: [Text]) -> Bool {
+  @is_drawn_from(entries)
+    and is_at_newest_copy(@recalled, entries)
+    and is_at_newest_copy(@search?.hit?.recalled, entries)
+}
+
+// All of `fits` but the positions, which are out of date for a moment while entries are forgotten.
+pub spec fn Editor.is_drawn_from(self, entries: [Text]) -> Bool {
   (if @recalled is some(recalled) { @is_current(recalled, entries) } else { true })
     and (if @search is some(search) { @is_true_to(search, entries) } else { true })
+}
+
+// A recalled entry is among the entries, passes its browse's filter, and shows its scratch edit.
+spec fn Editor.is_current(self, recalled: Recalled, entries: [Text]) -> Bool {
+  entries.has(recalled.stored)
+    and (not recalled.is_filtered or recalled.stored.starts_with(@draft.before_caret()))
+    and recalled.field.text == @text_for(recalled.stored)
+}
+
+// If there's an entry, its position is that of its text's newest copy.
+spec fn is_at_newest_copy(entry: Recalled?, entries: [Text]) -> Bool {
+  recalled = entry else return true
+  entries.get(recalled.position) == recalled.stored
+    and every later in recalled.position + 1..entries.size { entries[later] != recalled.stored }
 }
 
 // Whether the suggestion, if there is one, is the rest of one of these entries.
@@ -54,15 +75,6 @@ pub spec fn Editor.is_same_but_for_suggestion(self, other: Editor) -> Bool {
 }
 
 pub spec fn Editor.has_scratch_edits(self) -> Bool { not @scratch_edits.is_empty() }
-
-// A recalled entry is its text's newest copy, passes its browse's filter, and shows its scratch
-// edit.
-spec fn Editor.is_current(self, recalled: Recalled, entries: [Text]) -> Bool {
-  entries.get(recalled.position) == recalled.stored
-    and (every later in recalled.position + 1..entries.size { entries[later] != recalled.stored })
-    and (not recalled.is_filtered or recalled.stored.starts_with(@draft.before_caret()))
-    and recalled.field.text == @text_for(recalled.stored)
-}
 
 // The text that belongs on the screen when this entry is recalled.
 pub spec fn Editor.text_for(self, stored: Text) -> Text { @scratch_edits.get(stored) else stored }

@@ -14,7 +14,7 @@ pub fn Editor.entry_in_sight(self) -> Text? {
 // Lets go of the entries that match: nothing is left on one, or has its scratch edit or its ending.
 pub fn Editor.step_off(edit self, history: History, pattern: Pattern) {
   proved require @fits(history.entries())
-  claim @fits_unnumbered(history.entries().filter(entry => not pattern.matches(entry)))
+  claim @is_drawn_from(history.entries().filter(entry => not pattern.matches(entry)))
   claim if old @search is none and old @recalled is some(from) and pattern.matches(from.stored) {
     @search is none and (old self).goes_on_to(history, pattern, from, @recalled?.stored)
   }
@@ -32,23 +32,6 @@ pub fn Editor.step_off(edit self, history: History, pattern: Pattern) {
   if @suggests_from(pattern) { @dismiss_suggestion() }
 }
 
-// Whether the editor would fit these entries, once its positions had been looked up in them.
-pub spec fn Editor.fits_unnumbered(self, entries: [Text]) -> Bool {
-  (if @recalled is some(recalled) { @is_drawn_from(recalled, entries) } else { true })
-    and (if @search is some(search) { @is_found_in(search, entries) } else { true })
-}
-
-spec fn Editor.is_drawn_from(self, recalled: Recalled, entries: [Text]) -> Bool {
-  entries.has(recalled.stored)
-    and (not recalled.is_filtered or recalled.stored.starts_with(@draft.before_caret()))
-    and recalled.field.text == @text_for(recalled.stored)
-}
-
-spec fn Editor.is_found_in(self, search: Search, entries: [Text]) -> Bool {
-  hit = search.hit else return @is_true_to(search, entries)
-  @is_drawn_from(hit.recalled, entries) and shows_query(hit, search.query)
-}
-
 // Whether the draft's suggestion, in sight or not, comes from an entry that matches.
 pub fn Editor.suggests_from(self, pattern: Pattern) -> Bool {
   not @suggestion.is_empty() and pattern.matches(@suggested_entry())
@@ -63,7 +46,7 @@ pub fn Editor.suggest_again(edit self, history: History) {
 
 // Finds the recalled entry and the search's match again, after other entries have been removed.
 pub fn Editor.renumber(edit self, history: History) {
-  proved require @fits_unnumbered(history.entries())
+  proved require @is_drawn_from(history.entries())
   claim @fits(history.entries())
 
   if edit @recalled is some(recalled) { recalled.position = history.position_of(recalled.stored) }
@@ -105,6 +88,7 @@ fn Editor.entry_beside(self, history: History, pattern: Pattern, from: Recalled)
     @is_current(next, history.entries()) and not pattern.matches(next.stored)
   }
 
+  claim is_at_newest_copy(result, history.entries())
   claim @goes_on_to(history, pattern, from, result?.stored)
 
   position = try history.find_beside(from.position, entry => {
@@ -124,6 +108,7 @@ fn Editor.search_beside(
 ) -> Search {
   proved require from < history.entries().size and pattern.matches(history.entries()[from])
   claim result.query.text == query.text
+  claim is_at_newest_copy(result.hit?.recalled, history.entries())
   claim if result.hit is some(hit) {
     @is_true_to(result, history.entries()) and not pattern.matches(hit.recalled.stored)
   } else {

@@ -60,6 +60,7 @@ pub fn Editor.close_search(edit self) -> Bool {
 // Each new query starts from the newest entry.
 fn Editor.search_for(self, history: History, typed: Str) -> Search {
   claim result.query.text == typed and @is_true_to(result, history.entries())
+  claim is_at_newest_copy(result.hit?.recalled, history.entries())
   claim if result.hit is some(hit) {
     every newer in hit.recalled.position + 1..history.entries().size {
       not has_query(@text_for(history.entries()[newer]), typed)
@@ -75,6 +76,7 @@ fn Editor.search_at(self, history: History, query: Query, position: Size) -> Sea
   proved require @is_stop(history, query, position)
   claim result.query.text == query.text and result.hit?.recalled.position == position
   claim @is_true_to(result, history.entries())
+  claim is_at_newest_copy(result.hit?.recalled, history.entries())
 
   span = query.locate(@as_edited(history.entry_at(position)))
   recalled = @land_on(history, position, :found_at(span.start), is_filtered: false)
