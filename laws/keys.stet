@@ -3,11 +3,6 @@
 
 part of proved
 
-// Only these keys take a suggestion, and only while it's shown.
-spec fn accepts(view: View, key: Key) -> Bool {
-  view.suggestion != "" and key is :right | :word_right | :accept
-}
-
 // Accepting adds the suggestion's own beginning, and nothing else. Only word_right may stop short.
 pub fn accept_a_suggestion(edit prompt: Prompt, key: Key) -> View {
   proved require accepts(prompt.view(), key)
@@ -59,7 +54,3 @@ pub fn press_without_accepting(edit prompt: Prompt, key: Key) -> View {
   prompt.press(key)
   prompt.view()
 }
-
-spec fn left_of(view: View) -> [u8] { view.text.bytes.first_items(view.caret) }
-
-spec fn right_of(view: View) -> [u8] { view.text.bytes[min(view.caret, view.text.size)..] }

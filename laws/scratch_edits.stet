@@ -96,14 +96,6 @@ pub proof fn a_new_prompt_has_no_scratch_edits(past: [Text], options: Options, e
   claim Prompt.new(past, options).editor.text_for(entry) == entry
 }
 
-// The stored text of the entry that's shown.
-spec fn shown_entry(prompt: Prompt) -> Text? { prompt.store.history.entries().get(place(prompt)) }
-
-// Whether the draft is shown, with no copy of this entry stored.
-spec fn is_left_behind(prompt: Prompt, entry: Text) -> Bool {
-  not prompt.view().is_recalled() and not prompt.stored().has(entry)
-}
-
 // In a search, typing and erasing backward edit the query.
 spec fn is_edit(prompt: Prompt, event: Event) -> Bool {
   match event {

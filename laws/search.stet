@@ -120,23 +120,3 @@ pub fn act_on_the_match(edit direct: Prompt, edit in_steps: Prompt, key: Key) {
   in_steps.press(:accept)
   if had_match { in_steps.press(key) }
 }
-
-fn has_match(prompt: Prompt) -> Bool {
-  prompt.view().mode is :search(status) and status.found is not none
-}
-
-spec fn query_of(prompt: Prompt) -> [u8] {
-  if prompt.view().mode is :search(status) { status.query } else { [] }
-}
-
-spec fn is_match(prompt: Prompt, position: Int) -> Bool {
-  entry = prompt.store.history.entries().get(position) else return false
-  has_query(prompt.editor.text_for(entry), query_of(prompt))
-}
-
-// A match is only skipped if a newer entry is the same as it.
-spec fn is_search_stop(prompt: Prompt, position: Int) -> Bool {
-  entries = prompt.store.history.entries()
-  is_match(prompt, position)
-    and every later in position + 1..entries.size { entries[later] != entries[position] }
-}

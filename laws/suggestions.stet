@@ -33,17 +33,3 @@ pub fn keep_the_rest_of_a_suggestion(edit prompt: Prompt, key: Key) -> View {
     and prompt.store.history.entries()[prompt.store.dropped..] == prompt.store.history.entries()
   prompt.view()
 }
-
-// Once no arrival is waiting, as after any key at the draft, the history has all the entries,
-// after any that were dropped.
-spec fn has_best_suggestion(prompt: Prompt, view: View) -> Bool {
-  if prompt.editor.options.suggests and not view.text.is_blank() {
-    is_newest_ending(
-      prompt.store.history.entries()[prompt.store.dropped..],
-      view.text,
-      view.suggestion,
-    )
-  } else {
-    view.suggestion == ""
-  }
-}
