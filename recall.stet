@@ -92,6 +92,9 @@ pub type Prompt { internal readonly store: Store, internal readonly editor: Edit
   claim @store.limit == @editor.options.max_entries
   claim if @store.limit is none { @editor.suggests_one_of(@store.history.entries()) }
 
+  // The options, including the limit, stay as they were when the prompt was made.
+  claim every method { @editor.options == old @editor.options }
+
   // A suggestion may outlast a dropped entry, but is only ever chosen from the stored ones.
   claim every pub method { @editor.suggests_as_before_or(old @editor, @stored()) }
 
@@ -197,7 +200,6 @@ pub fn Prompt.submit(edit self) -> Text? {
   claim never panics
   claim (result is none) == (shown.mode is :search(status) and status.found is none)
   claim if result is some(sent) { sent == shown.text and @view().mode is :draft }
-  claim @editor.options == old @editor.options
   claim if result is some(sent) and sent.starts_with((old self).draft().text) {
     @draft() == View { text: "", caret: 0 }
   } else {

@@ -50,7 +50,6 @@ pub fn press_down(edit prompt: Prompt) {
 pub fn keep_the_filter(edit prompt: Prompt, event: Event) {
   spec before = old prompt
 
-  claim prompt.editor.options == before.editor.options
   claim if prompt.view().mode is :entry | :edited_entry and before.view().mode is not :search(_) {
     is_filtered(prompt) == is_filtered(before)
   } by {

@@ -25,10 +25,3 @@ pub fn store_an_entry(edit prompt: Prompt, arrival: Text?) -> Text? {
   prompt.receive(text)
   text
 }
-
-// The limit is the one that the prompt was made with. `keep_the_filter` says so of the other calls.
-pub fn keep_the_limit(edit prompt: Prompt, is_private: Bool) {
-  claim prompt.editor.options == (old prompt).editor.options
-
-  _ = if is_private { prompt.submit_privately() } else { prompt.submit() }
-}
