@@ -8,6 +8,13 @@ part of recall
 
 internal spec fn Prompt.stored(self) -> [Text] { @store.stored() }
 
+// Whether this entry's scratch edit may go when the history next catches up: entries have been
+// dropped, the draft is shown, and no copy of this one is stored. Only claims and laws ask this. It
+// isn't a spec function because one law branches on it.
+internal fn Prompt.has_left_behind(self, entry: Text) -> Bool {
+  @store.dropped > 0 and not @view().is_recalled() and not @entries().has(entry)
+}
+
 // At the draft, this makes the history the stored entries, and drops the scratch edits of those
 // that have left it. In a browse or a search, it does nothing.
 fn Prompt.catch_up(edit self) {
@@ -67,13 +74,12 @@ internal fn Prompt.forget_matching(edit self, pattern: Pattern) -> List<Text> {
     if pattern.matches(entry) { @editor.text_for(entry) == entry }
   }
 
-  // Any other entry keeps its edit, unless it was dropped and the prompt is at the draft.
+  // Any other entry keeps its edit, unless it's been left behind and no search is open.
   claim every entry: Text {
     pattern.matches(entry)
       or @editor.text_for(entry) == (old @editor).text_for(entry)
-      or (old @store.dropped > 0
+      or ((old self).has_left_behind(entry)
         and (old @editor).is_at_draft()
-        and not (old self).stored().has(entry)
         and @editor.text_for(entry) == entry)
   }
 

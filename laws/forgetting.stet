@@ -57,7 +57,8 @@ pub fn forget_shown_and_tell(edit prompt: Prompt, text: Text) -> List<Text> {
   prompt.forget_shown()
 }
 
-// Their scratch edits go with them. The draft and every other entry's scratch edit stay.
+// Their scratch edits go with them. The draft and every other entry's scratch edit stay, unless
+// that entry has been left behind.
 pub fn forget_and_keep_my_typing(edit prompt: Prompt, way: Way) {
   spec before = old prompt
 
@@ -65,9 +66,7 @@ pub fn forget_and_keep_my_typing(edit prompt: Prompt, way: Way) {
   claim every entry: Text {
     prompt.editor.text_for(entry)
         == if goes(before, way, entry) { entry } else { before.editor.text_for(entry) }
-      or (before.store.dropped > 0
-        and is_left_behind(before, entry)
-        and prompt.editor.text_for(entry) == entry)
+      or (before.has_left_behind(entry) and prompt.editor.text_for(entry) == entry)
   }
 
   _ = forget(edit prompt, way)

@@ -26,7 +26,7 @@ pub fn keep_scratch_edits(edit prompt: Prompt, event: Event) {
   claim every entry: Text {
     prompt.editor.text_for(entry) == before.editor.text_for(entry)
       or forgets(event, entry)
-      or (before.store.dropped > 0 and is_left_behind(before, entry))
+      or before.has_left_behind(entry)
       or (is_edit(before, event) and shown_entry(before) == entry and shown_entry(prompt) == entry)
   } by {
     cases event
@@ -55,11 +55,7 @@ pub fn leave_an_entry_and_return(edit prompt: Prompt, leaving_key: Key, events: 
     invariant prompt.editor.text_for(left) == (old prompt).view().text
 
     if on_screen(prompt)?.stored == left { return }
-    if prompt.store.dropped > 0
-        and not prompt.view().is_recalled()
-        and not prompt.entries().has(left) {
-      return
-    }
+    if prompt.has_left_behind(left) { return }
 
     prove shown_entry(prompt) != left
     keep_scratch_edits(edit prompt, event)

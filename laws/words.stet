@@ -97,8 +97,3 @@ spec fn has_best_suggestion(prompt: Prompt, view: View) -> Bool {
     view.suggestion == ""
   }
 }
-
-// Whether the draft is shown, with no copy of this entry stored.
-spec fn is_left_behind(prompt: Prompt, entry: Text) -> Bool {
-  not prompt.view().is_recalled() and not prompt.stored().has(entry)
-}
