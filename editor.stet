@@ -181,7 +181,9 @@ pub fn Editor.has_scratch_edit(self, stored: Str) -> Bool { @scratch_edits.has(s
 
 pub fn Editor.drop_scratch_edit(edit self, stored: Str) { @scratch_edits.swap_remove(stored) }
 
-// Every edit and move of the caret ends here.
+// Replaces the recalled entry's text and caret, or else the draft's, and chooses a new suggestion
+// if the draft's text changed. `accept_suggestion` goes around this, to keep the rest of the old
+// one.
 pub fn Editor.show(edit self, history: History, take field: Field) {
   edit recalled = @recalled else {
     if field.text != @draft.text { @suggestion = @suggestion_for(history, field.text) }

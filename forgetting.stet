@@ -45,7 +45,7 @@ pub fn Editor.suggest_again(edit self, history: History) {
 }
 
 // Finds the recalled entry and the search's match again, after other entries have been removed.
-pub fn Editor.renumber(edit self, history: History) {
+pub fn Editor.look_up_positions(edit self, history: History) {
   proved require @is_drawn_from(history.entries())
   claim @fits(history.entries())
 
@@ -120,21 +120,23 @@ fn Editor.search_beside(
   claim every passed in 0..history.entries().size {
     (result.hit is some(hit) and comes_first(from, hit.recalled.position, passed))
       or pattern.matches(history.entries()[passed])
-      or not @is_stop(history, query, passed)
+      or not @is_search_stop(history, query, passed)
   }
 
   found = history.find_beside(from, entry => not pattern.matches(entry) and @is_hit(query, entry))
 
-  // The two directions are proved apart, which takes a far shorter search.
+  // The last claim is proved in two steps, since it takes a far longer search as a whole. This one
+  // covers the older entries, which are tried first.
   prove every passed in 0..from {
     (found is some(next) and passed <= next < from)
       or pattern.matches(history.entries()[passed])
-      or not @is_stop(history, query, passed)
+      or not @is_search_stop(history, query, passed)
   }
 
-  // This is the newer direction.
+  // This one covers the newer entries, which a second walk tries. Without it, the prover has to
+  // find that case for itself, which takes a long search.
   prove every passed in from + 1..(found else history.entries().size) {
-    pattern.matches(history.entries()[passed]) or not @is_stop(history, query, passed)
+    pattern.matches(history.entries()[passed]) or not @is_search_stop(history, query, passed)
   }
 
   proof history.has_a_newest_copy_of_each()

@@ -113,13 +113,13 @@ pub fn History.remove(edit self, pattern: Pattern) -> List<Text> {
   }
 
   @last_serials.retain((text, _) => not pattern.matches(text))
-  renumber(edit @last_serials, @first_serial, new_positions)
+  renumber_serials(edit @last_serials, @first_serial, new_positions)
   @first_serial = 0
   removed
 }
 
 // The new serial numbers count from 0.
-fn renumber(edit serials: Map<Text, u64>, first: u64, new_positions: [Size]) {
+fn renumber_serials(edit serials: Map<Text, u64>, first: u64, new_positions: [Size]) {
   proved require every _, serial in serials { serial -% first < new_positions.size }
   claim every text, serial in old serials {
     serials.get(text) == u64(new_positions[Int(serial -% first)])

@@ -73,7 +73,7 @@ fn Editor.search_for(self, history: History, typed: Str) -> Search {
 }
 
 fn Editor.search_at(self, history: History, query: Query, position: Size) -> Search {
-  proved require @is_stop(history, query, position)
+  proved require @is_search_stop(history, query, position)
   claim result.query.text == query.text and result.hit?.recalled.position == position
   claim @is_true_to(result, history.entries())
   claim is_at_newest_copy(result.hit?.recalled, history.entries())
@@ -85,22 +85,23 @@ fn Editor.search_at(self, history: History, query: Query, position: Size) -> Sea
 
 fn Editor.older_hit(self, history: History, query: Query, end: Size) -> Size? {
   require end <= history.size()
-  claim if result is some(found) { found < end and @is_stop(history, query, found) }
-  claim every passed in (result else -1) + 1..end { not @is_stop(history, query, passed) }
+  claim if result is some(found) { found < end and @is_search_stop(history, query, found) }
+  claim every passed in (result else -1) + 1..end { not @is_search_stop(history, query, passed) }
 
   history.find_older(end, entry => @is_hit(query, entry))
 }
 
 fn Editor.newer_hit(self, history: History, query: Query, start: Size) -> Size? {
-  claim if result is some(found) { start < found and @is_stop(history, query, found) }
+  claim if result is some(found) { start < found and @is_search_stop(history, query, found) }
   claim every passed in start + 1..(result else history.entries().size) {
-    not @is_stop(history, query, passed)
+    not @is_search_stop(history, query, passed)
   }
 
   history.find_newer(start, entry => @is_hit(query, entry))
 }
 
-spec fn Editor.is_stop(self, history: History, query: Query, position: Int) -> Bool {
+// Whether stepping through the matches should show this entry.
+spec fn Editor.is_search_stop(self, history: History, query: Query, position: Int) -> Bool {
   entry = history.entries().get(position) else return false
   has_query(@text_for(entry), query.text) and not history.is_repeated(position)
 }

@@ -77,8 +77,15 @@ pub fn Store.add(edit self, entry: Str) {
 
   is_full = not is_within(@history.size() - @dropped + @arrivals.size + 1, @limit)
   @arrivals.push_back(@spares.copy_of(entry))
-  if is_full {
-    if @dropped < @history.size() { @dropped += 1 } else { @arrivals.pop_front() }
+  if not is_full { return }
+
+  if @dropped < @history.size() {
+    @dropped += 1
+  } else {
+    // The oldest entry is an arrival, which no browse can see, so it's freed at once. It doesn't go
+    // to the spares, which are for the memory that the history's index frees out of order. Arrivals
+    // aren't indexed yet, and are freed in the order that they came.
+    @arrivals.pop_front()
   }
 }
 

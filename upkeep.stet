@@ -95,7 +95,7 @@ internal fn Prompt.forget_matching(edit self, pattern: Pattern) -> List<Text> {
   needs_suggestion = @editor.suggests_from(pattern)
   @editor.step_off(@store.history, pattern)
   removed = @store.remove(pattern)
-  @editor.renumber(@store.history)
+  @editor.look_up_positions(@store.history)
   prove every entry in (old self).stored() { pattern.matches(entry) or @stored().has(entry) }
 
   // Arrivals only count if there was no browse or search, even one that has just ended.

@@ -14,9 +14,9 @@ pub fn press_up(edit prompt: Prompt) {
       and is_one_line_on(before.view().text, prompt.view().caret, before.view().caret)
   } else {
     place(prompt) <= place(before)
-      and (place(prompt) == place(before) or is_stop(before, place(prompt)))
+      and (place(prompt) == place(before) or is_arrow_stop(before, place(prompt)))
       and every passed in 0..place(before) {
-        if is_stop(before, passed) { passed <= place(prompt) < place(before) }
+        if is_arrow_stop(before, passed) { passed <= place(prompt) < place(before) }
       }
   }
 
@@ -38,8 +38,8 @@ pub fn press_down(edit prompt: Prompt) {
       and is_one_line_on(before.view().text, before.view().caret, prompt.view().caret)
   } else {
     place(prompt) > place(before)
-      and (prompt.view().mode is :draft or is_stop(before, place(prompt)))
-      and every passed in place(before) + 1..place(prompt) { not is_stop(before, passed) }
+      and (prompt.view().mode is :draft or is_arrow_stop(before, place(prompt)))
+      and every passed in place(before) + 1..place(prompt) { not is_arrow_stop(before, passed) }
   }
 
   prompt.press(:down)

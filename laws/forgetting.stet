@@ -140,11 +140,11 @@ pub fn forget_and_browse_on(edit prompt: Prompt, pattern: Pattern) {
 
   claim if on_screen(prompt) is some(now) {
     not pattern.matches(now.stored)
-      and is_stop(before, before.store.history.position_of(now.stored))
+      and is_arrow_stop(before, before.store.history.position_of(now.stored))
   }
 
   claim every other, entry in entries {
-    if is_stop(before, other) and not pattern.matches(entry) {
+    if is_arrow_stop(before, other) and not pattern.matches(entry) {
       on_screen(prompt) is some(now)
         and comes_first(place(before), before.store.history.position_of(now.stored), other)
     }

@@ -48,7 +48,7 @@ spec fn is_filtered(prompt: Prompt) -> Bool {
 
 // Whether the arrows should show this entry: it has the prefix, it isn't an unedited copy of the
 // draft, and no newer entry is the same as it.
-spec fn is_stop(prompt: Prompt, position: Int) -> Bool {
+spec fn is_arrow_stop(prompt: Prompt, position: Int) -> Bool {
   entries = browsed(prompt)
   entry = entries.get(position) else return false
   draft = prompt.draft()

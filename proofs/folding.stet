@@ -36,11 +36,8 @@ proof fn folding_keeps_count(text: [u8]) {
   forms.mapping_matches_utf8(:fold, text)
   each_char_folds_to_one(utf8_chars(text))
 
-  // On both sides, char_count is the number of characters that the bytes decode to.
+  // The steps above count decoded characters, and this ties that count to char_count.
   utf8_chars_size(unicode.folded(text))
-
-  // This is the unfolded side.
-  utf8_chars_size(text)
 }
 
 proof fn each_char_folds_to_one(chars: [Int]) {
