@@ -70,12 +70,40 @@ pub fn step_away_and_back(edit prompt: Prompt, goes_up: Bool) {
   claim if goes_up { prompt.view().mode is :edited_entry }
 
   left = on_screen(prompt)?.position
-  prompt.press(if goes_up { :up } else { :down })
+  press_arrow(edit prompt, goes_up)
   if prompt.view().mode is :draft or on_screen(prompt)?.position == left { return }
 
+  put_caret_at_edge(edit prompt, at_end: goes_up)
+  prove is_arrow_stop(prompt, place(old prompt))
+  press_arrow(edit prompt, not goes_up)
+  prove if goes_up { place(prompt) == place(old prompt) }
+  prove if goes_up { shown_entry(prompt) == shown_entry(old prompt) }
+}
+
+// Whether a browse has the same entries, edits, draft and filter in both, and so the same stops.
+spec fn is_same_browse(now: Prompt, before: Prompt) -> Bool {
+  now.editor.search is none
+    and now.store.history.entries() == before.store.history.entries()
+    and now.draft() == before.draft()
+    and (now.editor.recalled is none or is_filtered(now) == is_filtered(before))
+    and every entry: Text { now.editor.text_for(entry) == before.editor.text_for(entry) }
+}
+
+fn press_arrow(edit prompt: Prompt, goes_up: Bool) {
+  proved require prompt.view().mode is :entry | :edited_entry
+  claim is_same_browse(prompt, old prompt)
+
+  if goes_up { press_up(edit prompt) } else { press_down(edit prompt) }
+}
+
+fn put_caret_at_edge(edit prompt: Prompt, at_end: Bool) {
+  proved require prompt.view().mode is :entry | :edited_entry
+  claim is_same_browse(prompt, old prompt) and place(prompt) == place(old prompt)
+  claim prompt.view().mode is :entry | :edited_entry
+  claim prompt.view().caret == if at_end { prompt.view().text.size } else { 0 }
+
   text = prompt.view().text
-  prompt.set_text(text, if goes_up { text.size } else { 0 }) catch _ {}
-  prompt.press(if goes_up { :down } else { :up })
+  prompt.set_text(text, if at_end { text.size } else { 0 }) catch _ {}
 }
 
 // Sending drops every scratch edit, but closing a search that found nothing drops none.
