@@ -4,10 +4,9 @@
 
 import random
 import recall { Key, Options, Prompt }
+import /test/timing { check_speed, keeps_up, time_of }
 
 const limit = 1_000_000
-
-data TooSlow { steps: List<Text> }
 
 // A stem is what every entry begins with.
 table Shape | stem: Str        | max_padding: Int | repeat_percent: Int {
@@ -41,29 +40,14 @@ fn after_long_use(shape: Shape, browses: Bool) -> Prompt {
 // Times the last of the keys, and then goes back to an empty draft.
 fn time_of_last(edit prompt: Prompt, keys: [Key]) -> Duration {
   for key in keys[..keys.size - 1] { prompt.press(key) }
-  began = Clock.monotonic()
-  prompt.press(keys[keys.size - 1])
-  took = Clock.monotonic() - began
+  took = time_of(() => prompt.press(keys[keys.size - 1]))
   prompt.press(:cancel)
   prompt.set_text("", 0) catch _ { panic("an empty text has room for a caret") }
   took
 }
 
-// The two take turns, so that a busy machine slows both, and there are up to five tries.
-fn keeps_up(step: Str, edit used: Prompt, edit fresh: Prompt, keys: [Key]) -> Bool {
-  for _ in 0..5 {
-    times = List.filled_by(9, _ => (time_of_last(edit used, keys), time_of_last(edit fresh, keys)))
-    after_use = times.map(pair => pair.0).sorted()[4]
-    after_loading = times.map(pair => pair.1).sorted()[4]
-    Console.print("{step}: {after_use.micros()} µs, and {after_loading.micros()} µs when fresh")
-    if after_use < after_loading * 2 { return true }
-  }
-
-  false
-}
-
 fn main() {
-  var steps = List<Text>()
+  var slow_steps = List<Text>()
   for shape in Shape.all {
     unlike = Key.insert("z")
     alike = Key.insert("{shape.stem}z")
@@ -80,10 +64,12 @@ fn main() {
       var fresh = Prompt.new(used.entries())
       for (name, keys) in scans {
         step = "{shape.name}, {if browses { "in browses" } else { "at the draft" }}, {name}"
-        if not keeps_up(step, edit used, edit fresh, keys) { steps.push(step) }
+        if not keeps_up(step, edit used, edit fresh, (edit p) => time_of_last(edit p, keys)) {
+          slow_steps.push(step)
+        }
       }
     }
   }
 
-  if not steps.is_empty() { fail TooSlow { steps } }
+  check_speed(slow_steps.join("; "), slow_steps.is_empty())
 }

@@ -2,24 +2,17 @@
 // prints how long it took. A call that was quadratic in either would never finish.
 
 import recall { Key, Prompt }
+import ./timing { check_answer, timed }
 
 const entry_count = 1_000_000
 
-data WrongText { step: Text }
-
-fn timed(step: Str, work: fn()) {
-  start = Clock.monotonic()
-  work()
-  Console.print("{step}: {(Clock.monotonic() - start).micros()} µs")
-}
-
 fn check(edit prompt: Prompt, step: Str, keys: [Key], expected: Str) {
-  timed(step, () => {
+  _ = timed(step, () => {
     for key in keys { prompt.press(key) }
   })
 
   view = prompt.view()
-  if view.text + view.suggestion != expected { fail WrongText { step } }
+  check_answer(step, view.text + view.suggestion == expected)
 }
 
 // Every other entry is a repeat.
@@ -30,7 +23,7 @@ fn numbered(n: Int) -> Text {
 fn main() {
   past = List.filled_by(entry_count, n => numbered(n))
   var prompt = Prompt.new([])
-  timed("load", () => { prompt = Prompt.new(past) })
+  _ = timed("load", () => { prompt = Prompt.new(past) })
   check(edit prompt, "suggest the newest", [:insert("git")], "git status")
   check(edit prompt, "suggest nothing", [:insert("!")], "git!")
   check(edit prompt, "up past every repeat", [:backspace, :insert(" s"), :up, :up], "git status")
@@ -38,7 +31,7 @@ fn main() {
   check(edit prompt, "search for the oldest", [:insert("TICKET 0.")], numbered(0))
   check(edit prompt, "edit it", [:end, :insert("!")], numbered(0) + "!")
   check(edit prompt, "search for nothing", [:search, :insert("zebra")], numbered(0) + "!")
-  timed("receive a million", () => {
+  _ = timed("receive a million", () => {
     for entry in past { prompt.receive(entry) }
   })
 

@@ -4,48 +4,41 @@
 // since the slowest leave too little room for a slow or busy machine.
 
 import recall { Key, Prompt }
+import ./timing { check_answer, check_speed, passes_in_five_tries, timed }
 
 const entry_count = 1_000_000
 
-data WrongAnswer { step: Text }
-data TooSlow {}
-
 data Outcome { prompt: Prompt, forgotten: List<Text>, took: Duration }
 
-fn timed(step: Str, start: Prompt, forget: fn(edit Prompt) -> List<Text>) -> Outcome {
-  var prompt = copy start
-  began = Clock.monotonic()
-  forgotten = forget(edit prompt)
-  took = Clock.monotonic() - began
-  Console.print("{step}: {took.micros()} µs")
+fn forget_in_a_copy(step: Str, start: Prompt, forget: fn(edit Prompt) -> List<Text>) -> Outcome {
+  var prompt = copy start, forgotten = List<Text>()
+  took = timed(step, () => { forgotten = forget(edit prompt) })
   Outcome { prompt, forgotten, took }
 }
 
 fn check(step: Str, start: Prompt, part: Str, count: Int, expected: Str) {
-  outcome = timed(step, start, (edit prompt) => prompt.forget_containing(part))
+  outcome = forget_in_a_copy(step, start, (edit prompt) => prompt.forget_containing(part))
   view = outcome.prompt.view()
-  is_right = outcome.forgotten.size == count and view.text + view.suggestion == expected
-  if not is_right { fail WrongAnswer { step } }
+  check_answer(step, outcome.forgotten.size == count and view.text + view.suggestion == expected)
 }
 
 fn numbered(n: Int, min_size: Int) -> Text { "echo {n}".pad_end(min_size, 'x') }
 
-// A busy machine can stall any one try, so there are up to five.
 fn check_nearly_half(size: Int) {
   step = "nearly half, padded to {size} bytes"
   start = prompt_after(List.filled_by(entry_count, n => numbered(n, size)), [:up])
-  for _ in 0..5 {
-    outcome = timed(step, start, (edit prompt) => prompt.forget_containing("9"))
+  is_quick_enough = passes_in_five_tries(() => {
+    outcome = forget_in_a_copy(step, start, (edit prompt) => prompt.forget_containing("9"))
     is_right = outcome.forgotten.size == 468_559
       and outcome.forgotten.first() == numbered(999_999, size)
       and outcome.forgotten.last() == numbered(9, size)
       and outcome.prompt.view().text == numbered(888_888, size)
       and outcome.prompt.entries().size == 531_441
-    if not is_right { fail WrongAnswer { step } }
-    if outcome.took < 500ms { return }
-  }
+    check_answer(step, is_right)
+    outcome.took < 500ms
+  })
 
-  fail TooSlow {}
+  check_speed(step, is_quick_enough)
 }
 
 fn best_time_for_all(size: Int) -> Duration {
@@ -53,7 +46,7 @@ fn best_time_for_all(size: Int) -> Duration {
   step = "all of a fiftieth as many, at {size} bytes"
   times = List.filled_by(
     3,
-    _ => timed(step, start, (edit prompt) => prompt.forget_containing("echo")).took,
+    _ => forget_in_a_copy(step, start, (edit prompt) => prompt.forget_containing("echo")).took,
   )
   times.sorted()[0]
 }
@@ -62,14 +55,14 @@ fn best_time_for_all(size: Int) -> Duration {
 fn check_growth() {
   short = best_time_for_all(20)
   for factor in [25, 250] {
-    if best_time_for_all(20 * factor) > short * factor { fail TooSlow {} }
+    check_speed("entries {factor} times as long", best_time_for_all(20 * factor) <= short * factor)
   }
 }
 
 fn check_one_entry(start: Prompt) {
-  shown = timed("what's shown", start, (edit prompt) => prompt.forget_shown()).forgotten
-  oldest = timed("the oldest", start, (edit prompt) => prompt.forget("echo 0")).forgotten
-  if shown != ["echo 999999"] or oldest != ["echo 0"] { fail WrongAnswer { step: "one entry" } }
+  shown = forget_in_a_copy("what's shown", start, (edit prompt) => prompt.forget_shown()).forgotten
+  oldest = forget_in_a_copy("the oldest", start, (edit prompt) => prompt.forget("echo 0")).forgotten
+  check_answer("one entry", shown == ["echo 999999"] and oldest == ["echo 0"])
 }
 
 fn prompt_after(past: [Text], keys: [Key]) -> Prompt {

@@ -2,59 +2,44 @@
 // moved or renumbered the other entries would never finish.
 
 import recall { Options, Prompt }
+import ./timing { check_answer, check_speed, passes_in_five_tries, timed }
 
 const limit = 1_000_000
-
-data WrongAnswer { step: Text }
-data TooSlow {}
-
-fn timed(step: Str, work: fn() -> Bool) -> Duration {
-  began = Clock.monotonic()
-  is_right = work()
-  took = Clock.monotonic() - began
-  Console.print("{step}: {took.micros()} µs")
-  if not is_right { fail WrongAnswer { step } }
-  took
-}
 
 fn check_entries(prompt: Prompt, oldest: Str, newest: Str) {
   entries = prompt.entries()
   is_right = entries.size == limit and entries.first() == oldest and entries.last() == newest
-  if not is_right { fail WrongAnswer { step: "the entries up to {newest}" } }
+  check_answer("the entries up to {newest}", is_right)
 }
 
-fn receive_and_recall(edit prompt: Prompt) -> Bool {
+fn receive_and_recall(edit prompt: Prompt) {
   for n in 0..100_000 {
     prompt.receive("new {n}")
     prompt.press(:up)
-    if prompt.view().text != "new {n}" { return false }
+    check_answer("recall an arrival", prompt.view().text == "new {n}")
     prompt.press(:down)
   }
-
-  true
 }
 
-// A busy machine can stall any one try, so there are up to five.
 fn check_receiving(full: Prompt) {
-  for _ in 0..5 {
+  step = "receive and recall 100,000"
+  is_quick_enough = passes_in_five_tries(() => {
     var prompt = copy full
-    took = timed("receive and recall 100,000", () => receive_and_recall(edit prompt))
+    took = timed(step, () => receive_and_recall(edit prompt))
     check_entries(prompt, "echo 100000", "new 99999")
-    if took < 2s { return }
-  }
+    took < 2s
+  })
 
-  fail TooSlow {}
+  check_speed(step, is_quick_enough)
 }
 
 fn check_sending(take prompt: Prompt) {
   _ = timed("send 100,000", () => {
     for n in 0..100_000 {
       prompt.press(:up)
-      prompt.set_text("sent {n}", 0) catch _ { return false }
-      if prompt.submit() != "sent {n}" { return false }
+      prompt.set_text("sent {n}", 0)
+      check_answer("send an entry", prompt.submit() == "sent {n}")
     }
-
-    true
   })
 
   check_entries(prompt, "echo 100000", "sent 99999")
@@ -65,16 +50,19 @@ fn check_a_long_browse(take prompt: Prompt) {
   prompt.press(:up)
   _ = timed("receive two million in a browse", () => {
     for n in 0..2 * limit { prompt.receive("new {n}") }
-    prompt.view().text == "echo 999999"
+    check_answer("stay in the browse", prompt.view().text == "echo 999999")
   })
 
   check_entries(prompt, "new 1000000", "new 1999999")
   var forgetful = copy prompt
-  _ = timed("forget them and the dropped", () => forgetful.forget_containing("e").size == limit)
+  _ = timed("forget them and the dropped", () => {
+    check_answer("report the stored ones", forgetful.forget_containing("e").size == limit)
+  })
+
   _ = timed("the first key after that browse", () => {
     prompt.press(:cancel)
     prompt.press(:up)
-    prompt.view().text == "new 1999999"
+    check_answer("recall the last arrival", prompt.view().text == "new 1999999")
   })
 
   check_entries(prompt, "new 1000000", "new 1999999")
@@ -85,7 +73,6 @@ fn main() {
   var full = Prompt.new([])
   _ = timed("load the newer half of two million", () => {
     full = Prompt.new(past, Options { max_entries: limit })
-    true
   })
 
   check_entries(full, "echo 0", "echo 999999")
