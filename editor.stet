@@ -268,8 +268,8 @@ type Approach = going_up | going_down | found_at(Size)
 
 // Returns the entry at this position as it's to be shown. An arrow leaves the caret on the line
 // from which the same arrow goes on, so that holding it down doesn't crawl through each entry's
-// lines.
-fn Editor.land_on(
+// lines. This is inline because a call made each arrow measurably slower.
+inline fn Editor.land_on(
   self,
   history: History,
   position: Size,
