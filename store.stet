@@ -117,18 +117,22 @@ pub fn Store.remove(edit self, pattern: Pattern) -> List<Text> {
   removed
 }
 
-// Brings the history up to date with what has arrived and what has been dropped. Of the entries
-// that the caller watches, it returns those that left the history with no copy stored.
-pub fn Store.catch_up(edit self, is_watched: pure fn(Str) -> Bool) -> List<Text> {
-  claim @history.entries() == (old self).stored() and @arrivals.is_empty() and @dropped == 0
-  claim every entry in result { is_watched(entry) and not @history.entries().has(entry) }
-  claim if old @dropped == 0 { result.is_empty() }
+// Returns the dropped entries that match.
+pub fn Store.dropped_where(self, matches: pure fn(Str) -> Bool) -> List<Text> {
+  claim result == @dropped_entries().filter(entry => matches(entry))
 
-  var leaving = List<Text>()
+  var found = List<Text>()
   for position in 0..@dropped {
     entry = @history.entry_at(position)
-    if is_watched(entry) { leaving.push(entry) }
+    if matches(entry) { found.push(entry) }
   }
+
+  found
+}
+
+// Brings the history up to date with what has arrived and what has been dropped.
+pub fn Store.catch_up(edit self) {
+  claim @history.entries() == (old self).stored() and @arrivals.is_empty() and @dropped == 0
 
   @history.remove_oldest(replace(edit @dropped, 0), edit @spares)
   arrivals = replace(edit @arrivals, Deque()).into_list()
@@ -138,8 +142,4 @@ pub fn Store.catch_up(edit self, is_watched: pure fn(Str) -> Bool) -> List<Text>
 
     @history.add(entry)
   }
-
-  // This comes last, since an arrival may be a repeat of the entry that it dropped.
-  leaving.retain(entry => not @history.has(entry))
-  leaving
 }

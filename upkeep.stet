@@ -40,8 +40,13 @@ fn Prompt.catch_up(edit self) {
   }
 
   if not @editor.is_at_draft() { return }
-  gone = @store.catch_up(entry => @editor.has_scratch_edit(entry))
-  for entry in gone { @editor.drop_scratch_edit(entry) }
+  edited = @store.dropped_where(entry => @editor.has_scratch_edit(entry))
+  @store.catch_up()
+
+  // This comes last, so that a repeat keeps the scratch edit of the copy whose place it takes.
+  for entry in edited {
+    if not @store.history.has(entry) { @editor.drop_scratch_edit(entry) }
+  }
 }
 
 // What was dropped goes first, so that it can't pile up for the next key to remove, or leave its
