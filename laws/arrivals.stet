@@ -82,10 +82,18 @@ fn press_in_both_fields(edit busy: Prompt, edit quiet: Prompt, key: Key) {
   proved require quiet.editor.search is none
     and quiet.editor.recalled is not none
     and are_in_step(busy, quiet)
-  claim are_in_step(busy, quiet) by { cases key }
+  claim are_in_step(busy, quiet)
 
   quiet.press(key)
   busy.press(key)
+  prove identical(quiet.store, old quiet.store) and identical(busy.store, old busy.store)
+
+  // Each arrow has a step of its own, since taking all the keys together is a far longer search.
+  prove if key is :up { busy.editor.is_same_but_for_suggestion(quiet.editor) }
+  prove if key is :down { busy.editor.is_same_but_for_suggestion(quiet.editor) }
+  prove if key is not :up | :down { busy.editor.is_same_but_for_suggestion(quiet.editor) } by {
+    cases key
+  }
 }
 
 fn press_in_both_searches(edit busy: Prompt, edit quiet: Prompt, key: Key) {
