@@ -91,9 +91,7 @@ fn press_in_both_fields(edit busy: Prompt, edit quiet: Prompt, key: Key) {
   // Each arrow has a step of its own, since taking all the keys together is a far longer search.
   prove if key is :up { busy.editor.is_same_but_for_suggestion(quiet.editor) }
   prove if key is :down { busy.editor.is_same_but_for_suggestion(quiet.editor) }
-  prove if key is not :up | :down { busy.editor.is_same_but_for_suggestion(quiet.editor) } by {
-    cases key
-  }
+  prove if key is not :up | :down { busy.editor.is_same_but_for_suggestion(quiet.editor) }
 }
 
 fn press_in_both_searches(edit busy: Prompt, edit quiet: Prompt, key: Key) {

@@ -216,10 +216,8 @@ pub fn stay_out_of_reach(edit prompt: Prompt, gone: Text, event: Event) -> View 
   }
 
   apply(edit prompt, event)
-  prove not prompt.stored().has(gone) by { cases event }
-  prove prompt.editor.is_at_draft() or not prompt.store.history.entries().has(gone) by {
-    cases event
-  }
+  prove not prompt.stored().has(gone)
+  prove prompt.editor.is_at_draft() or not prompt.store.history.entries().has(gone)
 
   prompt.view()
 }

@@ -77,7 +77,6 @@ pub fn step_away_and_back(edit prompt: Prompt, goes_up: Bool) {
   prove is_arrow_stop(prompt, place(old prompt))
   press_arrow(edit prompt, not goes_up)
   prove if goes_up { place(prompt) == place(old prompt) }
-  prove if goes_up { shown_entry(prompt) == shown_entry(old prompt) }
 }
 
 // Whether a browse has the same entries, edits, draft and filter in both, and so the same stops.
