@@ -112,7 +112,7 @@ A browse or a search covers the entries that were stored when the prompt left th
 - **Other sessions.** An entry that arrives never changes the view, and never shifts a browse or a search.
 - **The arrows.** Outside a search, `up` enters the history only from the first line. The arrows visit each entry that passes the filter, in order, and skip only an older repeat or an unedited copy of the draft.
 - **Scratch edits.** An entry keeps the text that was left in it. The edit is lost only by `revert`, by sending something, by forgetting the entry, or by showing the draft after the entry's last copy is dropped.
-- **Suggestions.** A suggestion is the rest of an entry that was stored when it was chosen, and isn't sent unless it's accepted. Typing or erasing that leaves the caret at the end of the draft chooses it as described above.
+- **Suggestions.** A suggestion is the rest of an entry that was stored when it was chosen, and isn't sent unless it's accepted. Typing or erasing that changes the draft, and leaves the caret at its end, chooses it as described above.
 - **Searching.** A match contains the query where it's marked, ignoring case. Unless its query is empty, a search misses no entry that does, apart from older repeats. It reads entries with their scratch edits. Canceling it shows what was there before, if nothing was forgotten meanwhile.
 - **Forgetting.** Each call removes just the entries that it names, and reports them and moves on as described above. A forgotten entry isn't recalled, found or suggested until it's sent or received again. The other entries keep their order, and the draft keeps its text and caret.
 - **Panics.** The caret is never inside a character, and no call panics, short of running out of memory. One thing is checked at run time instead, which is that a line's width fits in an Int.
